@@ -1,0 +1,24 @@
+# Notes
+
+## Open questions
+SPEC.md is a short brief. These are the choices that its owner is likeliest to want changed.
+
+- **Which format are descriptions in?** The spec names none, so the checker reads a small language
+  of its own, which README.md describes. It doesn't read OpenAPI or Protocol Buffers.
+- **What happens to a field that its reader doesn't know?** Clients are taken to ignore it, so adding
+  a response field is safe. The service isn't, so removing a request field is breaking, even an
+  optional one: old clients would be refused, or have their data dropped.
+- **Is removing an optional response field breaking?** Here it isn't, since it was never promised.
+  So renaming one gives no finding either.
+- **Does the encoding matter?** None is assumed. A choice that becomes text is breaking in both
+  directions, though some encodings would write the two alike.
+
+## Rules that must always hold
+1. If the checker passes an operation, the service still accepts every request that my old client
+   may send to it.
+2. If the checker passes an operation, my old client can read every response that it may get.
+3. A change to a shared or recursive type is reported at every operation that it breaks, with its
+   paths, and a type that's used in both directions is judged both ways.
+4. There are no false alarms: for each finding, some message really goes wrong at that path.
+5. Reordering fields, or renaming a shared type without changing its shape, gives no findings.
+6. A description that can't be understood is refused, and never passed as compatible.
