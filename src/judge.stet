@@ -1,0 +1,132 @@
+// The rules for one place in a message. They're all one rule: whatever the sender may send, the
+// reader has to be able to read. Requests and responses get opposite standards because the two
+// descriptions swap those roles.
+import ./description { Field, Shape, ShapeId }
+import ./limits { Limits }
+import ./number { Number }
+
+// A request is sent as the published description says, and read as the proposed one says. A
+// response is sent as the proposed one says, and read as the published one says.
+pub type Side = request | response
+
+// The shapes that the sender and the reader have for the same place in a message.
+pub data Pair { sent: ShapeId, read: ShapeId }
+
+pub type Step = field(Text) | case(Text) | item
+
+// A place that's one step inside another.
+pub data Part { step: Step, pair: Pair }
+
+pub type Kind = nothing | boolean | integer | number | text | list | record | choice
+
+// The sender's limit is looser than the reader's, or it has none.
+pub data Excess<T> { sender_limit: T?, reader_limit: T }
+
+// Something that the sender may do, and the reader can't cope with.
+pub type Problem =
+  | other_kind(sent: Kind, read: Kind)
+  | fraction
+  | too_low(Excess<Number>)
+  | too_high(Excess<Number>)
+  | too_short(Kind, Excess<Int>)
+  | too_long(Kind, Excess<Int>)
+  | absent_field(Text)    // The reader requires it, and the sender has no such field.
+  | optional_field(Text)  // The reader requires it, and the sender may leave it out.
+  | unknown_field(Text)
+  | unknown_case(Text)
+
+// Returns the problems at this place, but not those inside its parts.
+pub fn problems(side: Side, sent: Shape, read: Shape) -> List<Problem> {
+  match (sent, read) {
+    (:nothing, :nothing) | (:boolean, :boolean) => []
+    (:integer(from), :integer(to) | :number(to)) | (:number(from), :number(to)) =>
+      range_problems(from, to)
+    (:number(from), :integer(to)) => {
+      if is_one_whole_number(from) {
+        range_problems(from, to)
+      } else {
+        [:fraction] + range_problems(from, to)
+      }
+    }
+    (:text(from), :text(to)) => length_problems(:text, from, to)
+    (:list(from, _), :list(to, _)) => length_problems(:list, from, to)
+    (:record(from), :record(to)) => missing_fields(from, to) + unknown_fields(side, from, to)
+    (:choice(from), :choice(to)) => unknown_cases(from, to)
+    else => [:other_kind(kind_of(sent), kind_of(read))]
+  }
+}
+
+// Returns the parts that the sender may send and the reader will look at.
+pub fn parts(sent: Shape, read: Shape) -> List<Part> {
+  match (sent, read) {
+    (:list(length, from), :list(_, to)) if length.high != 0 => {
+      [Part { step: :item, pair: Pair { sent: from, read: to } }]
+    }
+    (:record(from), :record(to)) => from.filter_map((name, field) => {
+      Part { step: :field(name), pair: Pair { sent: field.shape, read: (try to.get(name)).shape } }
+    })
+    (:choice(from), :choice(to)) => from.filter_map((name, shape) => {
+      Part { step: :case(name), pair: Pair { sent: shape, read: try to.get(name) } }
+    })
+    else => []
+  }
+}
+
+fn range_problems(sent: Limits<Number>, read: Limits<Number>) -> List<Problem> {
+  var found = List<Problem>()
+  if sent.passed_low(read) is some(reader_limit) {
+    found.push(:too_low(Excess { sender_limit: sent.low, reader_limit }))
+  }
+
+  if sent.passed_high(read) is some(reader_limit) {
+    found.push(:too_high(Excess { sender_limit: sent.high, reader_limit }))
+  }
+
+  found
+}
+
+fn length_problems(kind: Kind, sent: Limits<Int>, read: Limits<Int>) -> List<Problem> {
+  var found = List<Problem>()
+  if sent.passed_low(read) is some(reader_limit) {
+    found.push(:too_short(kind, Excess { sender_limit: sent.low, reader_limit }))
+  }
+
+  if sent.passed_high(read) is some(reader_limit) {
+    found.push(:too_long(kind, Excess { sender_limit: sent.high, reader_limit }))
+  }
+
+  found
+}
+
+fn is_one_whole_number(range: Limits<Number>) -> Bool {
+  range.low is some(only) and range.high == only and only.is_whole()
+}
+
+fn missing_fields(sent: Map<Text, Field>, read: Map<Text, Field>) -> List<Problem> {
+  read.filter_map((name, wanted) => {
+    if wanted.is_optional { return none }
+    offered = sent.get(name) else return Problem.absent_field(name)
+    if offered.is_optional { Problem.optional_field(name) } else { none }
+  })
+}
+
+// Clients ignore fields that they don't know. A service that did so would lose its callers' data.
+fn unknown_fields(side: Side, sent: Map<Text, Field>, read: Map<Text, Field>) -> List<Problem> {
+  if side is :response { return [] }
+  sent.filter_map((name, _) => if read.has(name) { none } else { Problem.unknown_field(name) })
+}
+
+fn unknown_cases(sent: Map<Text, ShapeId>, read: Map<Text, ShapeId>) -> List<Problem> {
+  sent.filter_map((name, _) => if read.has(name) { none } else { Problem.unknown_case(name) })
+}
+
+table kind_of(shape: Shape) -> Kind {
+  :nothing    => :nothing
+  :boolean    => :boolean
+  :integer(_) => :integer
+  :number(_)  => :number
+  :text(_)    => :text
+  :list(_, _) => :list
+  :record(_)  => :record
+  :choice(_)  => :choice
+}
