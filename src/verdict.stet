@@ -1,0 +1,52 @@
+// Decides which operations a release would break.
+import ./comparison { Comparison }
+import ./description { Description }
+import ./findings { Breakage, Finding, MaxPaths }
+import ./judge { Pair, Side }
+
+pub type Damage = removed | changed(List<Finding>)
+
+// Returns the damage to each published operation that's affected, by name.
+pub fn check(
+  published: Description,
+  proposed: Description,
+  max_paths: MaxPaths,
+) -> Map<Text, Damage> {
+  requests = check_side(:request, published, proposed, max_paths)
+  responses = check_side(:response, published, proposed, max_paths)
+  var affected = Map<Text, Damage>()
+  for name, _ in published.operations {
+    if not proposed.operations.has(name) {
+      affected[name] = :removed
+    } else if requests.has(name) or responses.has(name) {
+      affected[name] = :changed((requests.get(name) else []) + (responses.get(name) else []))
+    }
+  }
+
+  affected
+}
+
+// Returns the findings for each operation that's broken on this side.
+fn check_side(
+  side: Side,
+  published: Description,
+  proposed: Description,
+  max_paths: MaxPaths,
+) -> Map<Text, List<Finding>> {
+  var roots = Map<Text, Pair>()
+  for name, operation in published.operations {
+    if proposed.operations.get(name) is some(revised) {
+      roots[name] = comparison.root(side, operation, revised)
+    }
+  }
+
+  messages = Comparison(side, published, proposed)
+  broken = messages.broken_pairs(roots.values())
+  breakage = Breakage(messages, broken)
+  var found = Map<Text, List<Finding>>()
+  for name, root in roots {
+    if broken.has(root) { found[name] = breakage.findings(root, max_paths) }
+  }
+
+  found
+}
