@@ -1,8 +1,11 @@
 // Compares whole messages, by following both descriptions down through their shared and recursive
 // types. Each pair of shapes is judged once, however many paths lead to it.
+part comparison_proofs
+
 import graph
 import ./description { Description, Operation, Shape }
 import ./judge { Pair, Part, Problem, Side }
+import ./meaning { UnknownFields, Value, fits }
 
 // The two descriptions' shapes, in the roles that they have on one side.
 pub data Comparison { side: Side, sender: [Shape], reader: [Shape] }
@@ -30,14 +33,68 @@ pub fn Comparison.parts(self, pair: Pair) -> List<Part> {
   judge.parts(@sender[pair.sent], @reader[pair.read])
 }
 
+// Whether the reader can read every value that the sender may send at this place.
+pub spec fn Comparison.is_safe(self, pair: Pair) -> Bool {
+  every value: Value {
+    if fits(value, @sender, pair.sent, :refused) {
+      fits(value, @reader, pair.read, unknown_fields(@side))
+    }
+  }
+}
+
+pub spec fn unknown_fields(side: Side) -> UnknownFields {
+  if side is :request { :refused } else { :ignored }
+}
+
 // Returns the pairs at or below `roots` that have a problem, or have one anywhere inside them.
 pub fn Comparison.broken_pairs(self, roots: [Pair]) -> Set<Pair> {
-  pairs = graph.reachable(roots, pair => @parts(pair).map(part => part.pair)).keys()
-  var users = Map<Pair, List<Pair>>()
-  for pair in pairs {
-    for part in @parts(pair) { users.get_or_insert(part.pair, []).push(pair) }
+  claim every root in roots { result.has(root) or @is_safe(root) }
+
+  pairs = graph.reachable(roots, pair => @parts(pair).map(part => part.pair))
+  faulty = pairs.keys().filter(pair => not @problems(pair).is_empty())
+  users = @users(pairs.keys())
+  broken = graph.reachable(faulty, pair => users.get(pair) else [])
+  prove every pair in pairs { broken.has(pair) or @agrees(pair) }
+  prove every outer in pairs {
+    every inner: Pair {
+      if @contains(outer, inner) { pairs.has(inner) }
+    }
   }
 
-  faulty = pairs.filter(pair => not @problems(pair).is_empty())
-  graph.reachable(faulty, pair => users.get(pair) else [])
+  prove every outer in pairs {
+    every inner: Pair {
+      if @contains(outer, inner) and broken.has(inner) { broken.has(outer) }
+    }
+  }
+
+  prove @is_closed(pairs, broken)
+  prove every root in roots {
+    if not broken.has(root) { @is_safe(root) }
+  } by {
+    unbroken_is_safe(self, pairs, broken, root)
+  }
+
+  broken
+}
+
+// Returns, for each part of any of `pairs`, those of them that it's a part of.
+fn Comparison.users(self, pairs: [Pair]) -> Map<Pair, List<Pair>> {
+  claim every outer in pairs { @is_recorded(outer, result) }
+
+  var users = Map<Pair, List<Pair>>()
+  for done, outer in pairs {
+    invariant every earlier in pairs[..done] { @is_recorded(earlier, users) }
+
+    parts = @parts(outer)
+    for at, part in parts {
+      invariant every earlier in pairs[..done] { @is_recorded(earlier, users) }
+      invariant every added in parts[..at] {
+        users.get(added.pair) is some(outers) and outers.has(outer)
+      }
+
+      users.get_or_insert(part.pair, []).push(outer)
+    }
+  }
+
+  users
 }

@@ -37,6 +37,8 @@ pub type Problem =
 
 // Returns the problems at this place, but not those inside its parts.
 pub fn problems(side: Side, sent: Shape, read: Shape) -> List<Problem> {
+  claim result.is_empty() == agree(side, sent, read)
+
   match (sent, read) {
     (:nothing, :nothing) | (:boolean, :boolean) => []
     (:integer(from), :integer(to) | :number(to)) | (:number(from), :number(to)) =>
@@ -58,6 +60,10 @@ pub fn problems(side: Side, sent: Shape, read: Shape) -> List<Problem> {
 
 // Returns the parts that the sender may send and the reader will look at.
 pub fn parts(sent: Shape, read: Shape) -> List<Part> {
+  claim every pair: Pair {
+    if is_inside(pair, sent, read) { result.any(part => part.pair == pair) }
+  }
+
   match (sent, read) {
     (:list(length, from), :list(_, to)) if length.high != 0 => {
       [Part { step: :item, pair: Pair { sent: from, read: to } }]
@@ -129,4 +135,39 @@ table kind_of(shape: Shape) -> Kind {
   :list(_, _) => :list
   :record(_)  => :record
   :choice(_)  => :choice
+}
+
+// Whether the sender and the reader agree about one place, leaving aside what's inside it.
+pub spec fn agree(side: Side, sent: Shape, read: Shape) -> Bool {
+  match (sent, read) {
+    (:nothing, :nothing) | (:boolean, :boolean) => true
+    (:integer(from), :integer(to) | :number(to)) | (:number(from), :number(to)) =>
+      from.are_within(to)
+    (:number(from), :integer(to)) => {
+      from.are_within(to) and from.low is some(only) and from.high == only and only.is_whole()
+    }
+    (:text(from), :text(to)) | (:list(from, _), :list(to, _)) => from.are_within(to)
+    (:record(from), :record(to)) => {
+      (every name, wanted in to {
+        wanted.is_optional or (from.get(name) is some(offered) and not offered.is_optional)
+      }) and (side is :response or every name, _ in from { to.has(name) })
+    }
+    (:choice(from), :choice(to)) => every name, _ in from { to.has(name) }
+    else => false
+  }
+}
+
+// Whether `pair` is one step inside this place.
+pub spec fn is_inside(pair: Pair, sent: Shape, read: Shape) -> Bool {
+  match (sent, read) {
+    (:list(length, from), :list(_, to)) =>
+      length.high != 0 and pair.sent == from and pair.read == to
+    (:record(from), :record(to)) => any name, field in from {
+      field.shape == pair.sent and to.get(name) is some(other) and other.shape == pair.read
+    }
+    (:choice(from), :choice(to)) => any name, shape in from {
+      shape == pair.sent and to.get(name) == pair.read
+    }
+    else => false
+  }
 }

@@ -7,6 +7,11 @@ pub spec fn Limits.allow<T: Ordered>(self, value: T) -> Bool {
   (if @low is some(low) { low <= value }) and (if @high is some(high) { value <= high })
 }
 
+pub spec fn Limits.are_within<T: Ordered>(self, other: Limits<T>) -> Bool {
+  (if other.low is some(limit) { @low is some(low) and limit <= low })
+    and (if other.high is some(limit) { @high is some(high) and high <= limit })
+}
+
 // Returns the low end of `other`, if these limits allow anything below it.
 pub fn Limits.passed_low<T: Ordered + Copy>(self, other: Limits<T>) -> T? {
   limit = try other.low

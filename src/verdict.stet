@@ -3,6 +3,7 @@ import ./comparison { Comparison }
 import ./description { Description }
 import ./findings { Breakage, Finding, MaxPaths }
 import ./judge { Pair, Side }
+import ./meaning { keeps_working }
 
 pub type Damage = removed | changed(List<Finding>)
 
@@ -12,6 +13,10 @@ pub fn check(
   proposed: Description,
   max_paths: MaxPaths,
 ) -> Map<Text, Damage> {
+  claim every name, _ in published.operations {
+    result.has(name) or keeps_working(published, proposed, name)
+  }
+
   requests = check_side(:request, published, proposed, max_paths)
   responses = check_side(:response, published, proposed, max_paths)
   var affected = Map<Text, Damage>()
@@ -33,8 +38,20 @@ fn check_side(
   proposed: Description,
   max_paths: MaxPaths,
 ) -> Map<Text, List<Finding>> {
+  claim every name, operation in published.operations {
+    if proposed.operations.get(name) is some(revised) and not result.has(name) {
+      Comparison(side, published, proposed).is_safe(comparison.root(side, operation, revised))
+    }
+  }
+
   var roots = Map<Text, Pair>()
   for name, operation in published.operations {
+    invariant every done, before in published.operations {
+      if not _rest.has(done) and proposed.operations.get(done) is some(after) {
+        roots.get(done) == comparison.root(side, before, after)
+      }
+    }
+
     if proposed.operations.get(name) is some(revised) {
       roots[name] = comparison.root(side, operation, revised)
     }
@@ -42,9 +59,12 @@ fn check_side(
 
   messages = Comparison(side, published, proposed)
   broken = messages.broken_pairs(roots.values())
+  prove every _, root in roots { broken.has(root) or messages.is_safe(root) }
   breakage = Breakage(messages, broken)
   var found = Map<Text, List<Finding>>()
   for name, root in roots {
+    invariant every done, top in roots { _rest.has(done) or found.has(done) or not broken.has(top) }
+
     if broken.has(root) { found[name] = breakage.findings(root, max_paths) }
   }
 

@@ -1,0 +1,70 @@
+// What a description means: which messages it allows. The checker never builds a message, so this
+// is only for claims. It says nothing of how two descriptions are compared.
+import ./description { Description, Operation, Shape }
+import ./number { Number }
+
+pub type Value =
+  | nothing
+  | boolean(Bool)
+  | number(Number)
+  | text(length: Int)
+  | list(List<Value>)
+  | record(List<Entry>)
+  | case(name: Text, held: Value)
+
+pub data Entry { name: Text, value: Value }
+
+// Whether a record may have fields that its shape doesn't list.
+pub type UnknownFields = refused | ignored
+
+pub spec fn fits(value: Value, shapes: [Shape], id: Int, unknown: UnknownFields) -> Bool {
+  shape = shapes.get(id) else return false
+  match value {
+    :nothing => shape is :nothing
+    :boolean(_) => shape is :boolean
+    :number(amount) => {
+      (shape is :number(range) and range.allow(amount))
+        or (shape is :integer(whole_range) and whole_range.allow(amount) and amount.is_whole())
+    }
+    :text(length) => shape is :text(lengths) and lengths.allow(length)
+    :list(items) => {
+      :list(lengths, item_id) = shape else return false
+      lengths.allow(items.size) and every item in items { fits(item, shapes, item_id, unknown) }
+    }
+    :record(entries) => {
+      :record(fields) = shape else return false
+      (every name, field in fields {
+        field.is_optional or entries.any(entry => entry.name == name)
+      })
+        and every entry in entries {
+          if fields.get(entry.name) is some(field) {
+            fits(entry.value, shapes, field.shape, unknown)
+          } else {
+            unknown is :ignored
+          }
+        }
+    }
+    :case(name, held) => {
+      shape is :choice(cases)
+        and cases.get(name) is some(case)
+        and fits(held, shapes, case, unknown)
+    }
+  }
+}
+
+// Whether the proposed service accepts every request that an old client may send to an operation,
+// and that client can read every response that it may get back.
+pub spec fn keeps_working(published: Description, proposed: Description, name: Text) -> Bool {
+  before = published.operations.get(name) else return true
+  after = proposed.operations.get(name) else return false
+  (every request: Value {
+    if fits(request, published.shapes, before.request, :refused) {
+      fits(request, proposed.shapes, after.request, :refused)
+    }
+  })
+    and every response: Value {
+      if fits(response, proposed.shapes, after.response, :refused) {
+        fits(response, published.shapes, before.response, :ignored)
+      }
+    }
+}
