@@ -5,7 +5,7 @@ part comparison_proofs
 import graph
 import ./description { Description, Operation, Shape }
 import ./judge { Pair, Part, Problem, Side }
-import ./meaning { UnknownFields, Value, fits }
+import ./meaning { Twins, UnknownFields, Value, fits, is_same_shape }
 
 // The two descriptions' shapes, in the roles that they have on one side.
 pub data Comparison { side: Side, sender: [Shape], reader: [Shape] }
@@ -46,9 +46,22 @@ pub spec fn unknown_fields(side: Side) -> UnknownFields {
   if side is :request { :refused } else { :ignored }
 }
 
+// Whether `twins` shows that the sender and the reader have the same shape here, all the way down.
+pub spec fn Comparison.are_twins(self, pair: Pair, twins: Set<Twins>) -> Bool {
+  match @side {
+    :request => meaning.are_twins(@sender, @reader, twins)
+      and twins.has(Twins { before: pair.sent, after: pair.read })
+    :response => meaning.are_twins(@reader, @sender, twins)
+      and twins.has(Twins { before: pair.read, after: pair.sent })
+  }
+}
+
 // Returns the pairs at or below `roots` that have a problem, or have one anywhere inside them.
 pub fn Comparison.broken_pairs(self, roots: [Pair]) -> Set<Pair> {
   claim every root in roots { result.has(root) or @is_safe(root) }
+  claim every twins: Set<Twins> {
+    every pair in result { not @are_twins(pair, twins) }
+  }
 
   pairs = graph.reachable(roots, pair => @parts(pair).map(part => part.pair))
   faulty = pairs.keys().filter(pair => not @problems(pair).is_empty())
@@ -74,20 +87,38 @@ pub fn Comparison.broken_pairs(self, roots: [Pair]) -> Set<Pair> {
     unbroken_is_safe(self, pairs, broken, root)
   }
 
+  prove every pair in faulty { not @agrees(pair) }
+  prove @is_explained(broken.keys())
+  prove every twins: Set<Twins> {
+    every at in 0..broken.size { not @are_twins(broken.keys()[at], twins) }
+  } by {
+    twins_are_unbroken(self, twins, broken.keys(), at)
+  }
+
   broken
 }
 
 // Returns, for each part of any of `pairs`, those of them that it's a part of.
 fn Comparison.users(self, pairs: [Pair]) -> Map<Pair, List<Pair>> {
   claim every outer in pairs { @is_recorded(outer, result) }
+  claim every inner, outers in result {
+    every outer in outers { @contains(outer, inner) }
+  }
 
   var users = Map<Pair, List<Pair>>()
   for done, outer in pairs {
     invariant every earlier in pairs[..done] { @is_recorded(earlier, users) }
+    invariant every inner, outers in users {
+      every user in outers { @contains(user, inner) }
+    }
 
     parts = @parts(outer)
     for at, part in parts {
       invariant every earlier in pairs[..done] { @is_recorded(earlier, users) }
+      invariant every inner, outers in users {
+        every user in outers { @contains(user, inner) }
+      }
+
       invariant every added in parts[..at] {
         users.get(added.pair) is some(outers) and outers.has(outer)
       }

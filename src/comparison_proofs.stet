@@ -86,3 +86,40 @@ proof fn value_is_read(
     else => {}
   }
 }
+
+// Why twins are never broken. They agree, and all that's inside them is twins too. The first twins
+// to be found broken would have had a problem, or had twins inside them that were found earlier.
+
+proof fn twins_agree(messages: Comparison, twins: Set<Twins>, outer: Pair) {
+  require messages.are_twins(outer, twins)
+  claim messages.agrees(outer)
+  claim every inner: Pair {
+    if messages.contains(outer, inner) { messages.are_twins(inner, twins) }
+  }
+
+  if messages.side is :request {
+    prove is_same_shape(messages.sender[outer.sent], messages.reader[outer.read], twins)
+  } else {
+    prove is_same_shape(messages.reader[outer.read], messages.sender[outer.sent], twins)
+  }
+}
+
+// Whether each pair has a problem, or contains an earlier one.
+spec fn Comparison.is_explained(self, broken: [Pair]) -> Bool {
+  every at in 0..broken.size {
+    not @agrees(broken[at]) or any earlier in 0..at { @contains(broken[at], broken[earlier]) }
+  }
+}
+
+proof fn twins_are_unbroken(messages: Comparison, twins: Set<Twins>, broken: [Pair], at: Int) {
+  require messages.is_explained(broken), 0 <= at < broken.size
+  claim not messages.are_twins(broken[at], twins)
+  decreases at
+
+  if messages.are_twins(broken[at], twins) {
+    twins_agree(messages, twins, broken[at])
+    prove every earlier in 0..at { not messages.are_twins(broken[earlier], twins) } by {
+      twins_are_unbroken(messages, twins, broken, earlier)
+    }
+  }
+}

@@ -60,6 +60,7 @@ pub fn problems(side: Side, sent: Shape, read: Shape) -> List<Problem> {
 
 // Returns the parts that the sender may send and the reader will look at.
 pub fn parts(sent: Shape, read: Shape) -> List<Part> {
+  claim every part in result { is_inside(part.pair, sent, read) }
   claim every pair: Pair {
     if is_inside(pair, sent, read) { result.any(part => part.pair == pair) }
   }

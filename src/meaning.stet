@@ -68,3 +68,50 @@ pub spec fn keeps_working(published: Description, proposed: Description, name: T
       }
     }
 }
+
+// A published shape and a proposed one.
+pub data Twins { before: Size, after: Size }
+
+// Whether the two descriptions differ at most in how their types are named, ordered and shared.
+// `twins` is the evidence, which says what became of each shape.
+pub spec fn is_same_service(
+  published: Description,
+  proposed: Description,
+  twins: Set<Twins>,
+) -> Bool {
+  are_twins(published.shapes, proposed.shapes, twins)
+    and every name, before in published.operations {
+      proposed.operations.get(name) is some(after)
+        and twins.has(Twins { before: before.request, after: after.request })
+        and twins.has(Twins { before: before.response, after: after.response })
+    }
+}
+
+pub spec fn are_twins(published: [Shape], proposed: [Shape], twins: Set<Twins>) -> Bool {
+  every pair in twins {
+    published.get(pair.before) is some(before)
+      and proposed.get(pair.after) is some(after)
+      and is_same_shape(before, after, twins)
+  }
+}
+
+pub spec fn is_same_shape(before: Shape, after: Shape, twins: Set<Twins>) -> Bool {
+  match (before, after) {
+    (:nothing, :nothing) | (:boolean, :boolean) => true
+    (:integer(was), :integer(now)) | (:number(was), :number(now)) => was == now
+    (:text(was), :text(now)) => was == now
+    (:list(was, item), :list(now, new_item)) =>
+      was == now and twins.has(Twins { before: item, after: new_item })
+    (:record(was), :record(now)) => (every name, _ in now { was.has(name) })
+      and every name, field in was {
+        now.get(name) is some(twin)
+          and twin.is_optional == field.is_optional
+          and twins.has(Twins { before: field.shape, after: twin.shape })
+      }
+    (:choice(was), :choice(now)) => (every name, _ in now { was.has(name) })
+      and every name, case in was {
+        now.get(name) is some(twin) and twins.has(Twins { before: case, after: twin })
+      }
+    else => false
+  }
+}

@@ -3,7 +3,7 @@ import ./comparison { Comparison }
 import ./description { Description }
 import ./findings { Breakage, Finding, MaxPaths }
 import ./judge { Pair, Side }
-import ./meaning { keeps_working }
+import ./meaning { Twins, is_same_service, keeps_working }
 
 pub type Damage = removed | changed(List<Finding>)
 
@@ -13,6 +13,10 @@ pub fn check(
   proposed: Description,
   max_paths: MaxPaths,
 ) -> Map<Text, Damage> {
+  claim every twins: Set<Twins> {
+    if is_same_service(published, proposed, twins) { result.is_empty() }
+  }
+
   claim every name, _ in published.operations {
     result.has(name) or keeps_working(published, proposed, name)
   }
@@ -38,6 +42,10 @@ fn check_side(
   proposed: Description,
   max_paths: MaxPaths,
 ) -> Map<Text, List<Finding>> {
+  claim every twins: Set<Twins> {
+    if is_same_service(published, proposed, twins) { result.is_empty() }
+  }
+
   claim every name, operation in published.operations {
     if proposed.operations.get(name) is some(revised) and not result.has(name) {
       Comparison(side, published, proposed).is_safe(comparison.root(side, operation, revised))
@@ -52,6 +60,12 @@ fn check_side(
       }
     }
 
+    invariant every known, pair in roots {
+      published.operations.get(known) is some(before)
+        and proposed.operations.get(known) is some(after)
+        and pair == comparison.root(side, before, after)
+    }
+
     if proposed.operations.get(name) is some(revised) {
       roots[name] = comparison.root(side, operation, revised)
     }
@@ -60,10 +74,18 @@ fn check_side(
   messages = Comparison(side, published, proposed)
   broken = messages.broken_pairs(roots.values())
   prove every _, root in roots { broken.has(root) or messages.is_safe(root) }
+  prove every twins: Set<Twins> {
+    if is_same_service(published, proposed, twins) {
+      every _, root in roots { messages.are_twins(root, twins) and not broken.has(root) }
+    }
+  }
+
   breakage = Breakage(messages, broken)
   var found = Map<Text, List<Finding>>()
   for name, root in roots {
     invariant every done, top in roots { _rest.has(done) or found.has(done) or not broken.has(top) }
+
+    invariant found.is_empty() or any _, top in roots { broken.has(top) }
 
     if broken.has(root) { found[name] = breakage.findings(root, max_paths) }
   }
