@@ -5,7 +5,7 @@ part comparison_proofs
 import graph
 import ./description { Description, Operation, Shape }
 import ./judge { Pair, Part, Problem, Side }
-import ./meaning { Twins, UnknownFields, Value, fits, is_same_shape }
+import ./meaning { Twins, UnknownFields, Value, fits }
 
 // The two descriptions' shapes, in the roles that they have on one side.
 pub data Comparison { side: Side, sender: [Shape], reader: [Shape] }
@@ -68,11 +68,6 @@ pub fn Comparison.broken_pairs(self, roots: [Pair]) -> Set<Pair> {
   users = @users(pairs.keys())
   broken = graph.reachable(faulty, pair => users.get(pair) else [])
   prove every pair in pairs { broken.has(pair) or @agrees(pair) }
-  prove every outer in pairs {
-    every inner: Pair {
-      if @contains(outer, inner) { pairs.has(inner) }
-    }
-  }
 
   prove every outer in pairs {
     every inner: Pair {
@@ -80,6 +75,7 @@ pub fn Comparison.broken_pairs(self, roots: [Pair]) -> Set<Pair> {
     }
   }
 
+  // The pairs that are left all agree, and have nothing broken inside them.
   prove @is_closed(pairs, broken)
   prove every root in roots {
     if not broken.has(root) { @is_safe(root) }
@@ -87,7 +83,7 @@ pub fn Comparison.broken_pairs(self, roots: [Pair]) -> Set<Pair> {
     unbroken_is_safe(self, pairs, broken, root)
   }
 
-  prove every pair in faulty { not @agrees(pair) }
+  // Nothing is marked as broken without a reason.
   prove @is_explained(broken.keys())
   prove every twins: Set<Twins> {
     every at in 0..broken.size { not @are_twins(broken.keys()[at], twins) }

@@ -54,8 +54,6 @@ proof fn value_is_read(
   require fits(value, messages.sender, pair.sent, :refused)
   claim fits(value, messages.reader, pair.read, unknown_fields(messages.side))
 
-  prove messages.agrees(pair)
-
   unknown = unknown_fields(messages.side)
   sent = messages.sender[pair.sent]
   read = messages.reader[pair.read]
@@ -90,20 +88,6 @@ proof fn value_is_read(
 // Why twins are never broken. They agree, and all that's inside them is twins too. The first twins
 // to be found broken would have had a problem, or had twins inside them that were found earlier.
 
-proof fn twins_agree(messages: Comparison, twins: Set<Twins>, outer: Pair) {
-  require messages.are_twins(outer, twins)
-  claim messages.agrees(outer)
-  claim every inner: Pair {
-    if messages.contains(outer, inner) { messages.are_twins(inner, twins) }
-  }
-
-  if messages.side is :request {
-    prove is_same_shape(messages.sender[outer.sent], messages.reader[outer.read], twins)
-  } else {
-    prove is_same_shape(messages.reader[outer.read], messages.sender[outer.sent], twins)
-  }
-}
-
 // Whether each pair has a problem, or contains an earlier one.
 spec fn Comparison.is_explained(self, broken: [Pair]) -> Bool {
   every at in 0..broken.size {
@@ -117,7 +101,6 @@ proof fn twins_are_unbroken(messages: Comparison, twins: Set<Twins>, broken: [Pa
   decreases at
 
   if messages.are_twins(broken[at], twins) {
-    twins_agree(messages, twins, broken[at])
     prove every earlier in 0..at { not messages.are_twins(broken[earlier], twins) } by {
       twins_are_unbroken(messages, twins, broken, earlier)
     }
