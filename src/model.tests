@@ -371,3 +371,19 @@ test "a description is refused just when one of its types has no message" (seed:
     expect resolve.read(text) fails scan.ParseError { .. }
   }
 }
+
+test "a limit on paths hides no finding, and owns up to the paths that it leaves out" (seed: u64) {
+  var rng = random.new(seed)
+  (published, proposed) = random_release(edit rng)
+  before = written(edit rng, published)
+  after = written(edit rng, proposed)
+  limited = verdict.check(resolve.read(before), resolve.read(after), 1)
+  for name, harm in damage(before, after) {
+    (:changed(full), :changed(short)) = (harm, limited[name]) else panic("nothing is removed")
+    expect short == full.map(finding => Finding {
+      ..finding,
+      paths: [finding.paths[0]],
+      has_more_paths: finding.has_more_paths or finding.paths.size > 1,
+    })
+  }
+}

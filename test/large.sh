@@ -1,0 +1,65 @@
+#!/bin/sh
+# Runs the built program, $PROGRAM, on descriptions that are large, deep and tangled.
+set -eu
+
+# Compares the files old and new, expects breaking changes, and leaves the report in the file out.
+expect_breaking() {
+  code=0
+  "$PROGRAM" old new > out || code=$?
+  [ "$code" = 1 ] || { echo "expected exit code 1, but got $code"; exit 1; }
+}
+
+expect_lines() {
+  count=$(grep -c -- "$2" out || true)
+  [ "$count" = "$1" ] || { echo "expected $1 lines with '$2', but got $count"; exit 1; }
+}
+
+# 2,000 types that all lead to each other, and 200 operations. Only the first type changes.
+tangle() {
+  awk -v limit="$1" 'BEGIN {
+    for (i = 0; i < 2000; i++) {
+      printf "type T%d = { name: text(..%d)", i, i == 0 ? limit : 10
+      for (j = 1; j <= 5; j++) printf ", link%d?: T%d", j, (i * 5 + j) % 2000
+      print " }"
+    }
+    for (i = 0; i < 200; i++) printf "operation op%d { request: T%d, response: T%d }\n", i, i, i
+  }'
+}
+
+tangle 10 > old
+tangle 5 > new
+expect_breaking
+expect_lines 200 'The maximum length was 10, and is now 5'
+expect_lines 4000 '^  request.*\.name$'
+expect_lines 200 'and more paths'
+expect_lines 0 '^  response'
+
+# A change at the bottom of 100,000 named types, with as many aliases between them.
+chain() {
+  awk -v leaf="$1" 'BEGIN {
+    for (i = 0; i < 100000; i++) printf "type T%d = { a: U%d }\ntype U%d = T%d\n", i, i, i, i + 1
+    print "type T100000 = " leaf
+    print "operation deep { request: {}, response: T0 }"
+  }'
+}
+
+chain text > old
+chain boolean > new
+expect_breaking
+expect_lines 1 'This was text, and is now a boolean'
+[ "$(sed -n 2p out | tr -cd a | wc -c)" -eq 100000 ]
+
+# The deepest nesting that can be written without names.
+nest() {
+  awk -v leaf="$1" 'BEGIN {
+    printf "operation nested { response: {}, request: "
+    for (i = 0; i < 999; i++) printf "{ a: "
+    printf "%s", leaf
+    for (i = 0; i < 1000; i++) printf " }"
+  }'
+}
+
+nest number > old
+nest integer > new
+expect_breaking
+expect_lines 1 'a number with a fraction'
