@@ -22,3 +22,17 @@ SPEC.md is a short brief. These are the choices that its owner is likeliest to w
 4. There are no false alarms: for each finding, some message really goes wrong at that path.
 5. Reordering fields, or renaming a shared type without changing its shape, gives no findings.
 6. A description that can't be understood is refused, and never passed as compatible.
+
+## Other rules
+- A description is refused if it has no operations, since an empty published file would pass any
+  release.
+- It's also refused for a name that's declared twice or not at all, limits that allow nothing, a
+  choice with no cases, or a type that always contains itself. That goes for unused types too.
+- A change to a type that no operation uses gives no finding, and nor does one to the items of a
+  list that the sender has to leave empty.
+- A `number` whose limits allow just one whole value counts as an integer when it's sent.
+- A case that's only a name differs in kind from one that holds something, even `{}`.
+- Where the kind of a value changes, nothing inside it is reported.
+- Operations are reported in their published order, each with its request's findings first.
+- A length's limit has to fit in a signed 64-bit integer.
+- Types can be written inside one another 1,000 deep. Named types can nest to any depth.
