@@ -8,8 +8,17 @@ import ./report
 import ./resolve
 import ./verdict { Damage }
 
-// Limits are 0, 1 or 2, so a few values are enough to fall on each side of every one.
-data Span { low: Int?, high: Int? }
+// A number or a length, counted in units of 10^-12. The model compares these as integers, so it
+// shares nothing with the checker's decimals. A limit is a whole count of `finest_step`.
+type Amount = i128
+const one: Amount = 1_000_000_000_000
+const finest_step: Amount = 10
+const beyond_limits: Amount = one * one * one * 10
+
+// What a span limits.
+type Scale = length | integer | number
+
+data Span { low: Amount?, high: Amount? }
 data Member { name: Text, form: Form, is_optional: Bool }
 
 type Form =
@@ -30,21 +39,53 @@ type Service = List<Form>
 type Message =
   | bare
   | boolean
-  | number(halves: Int)
-  | text(length: Int)
-  | list(List<Message>)
+  | number(Amount)
+  | text(length: Amount)
+  | empty_list
+  | list(length: Amount, each_item: Message)
   | record(List<(Text, Message)>)
   | case(Text, Message)
 
 // ## Making services
 
-fn random_span(edit rng: Rng) -> Span {
-  low = rng.below(3)
-  high = rng.between(low, 2)
-  Span {
-    low: if rng.chance(0.5) { low } else { none },
-    high: if rng.chance(0.5) { high } else { none },
+// Small limits often tie. The rest have up to 24 digits before the point and 11 after it.
+fn random_limit(edit rng: Rng, scale: Scale) -> Amount {
+  if scale is :length and rng.chance(0.05) { return one * Int.max_value() }
+  var size = one * rng.below(3)
+  if rng.chance(0.4) {
+    size = one * random_digits(edit rng, if scale is :length { 18 } else { 24 })
   }
+
+  if scale is :number and rng.chance(0.5) { size += finest_step * random_digits(edit rng, 11) }
+  if scale is not :length and rng.chance(0.4) { -size } else { size }
+}
+
+// Zeros and nines are common, since that's where digits are trimmed or carried.
+fn random_digits(edit rng: Rng, max_count: Int) -> i128 {
+  var digits: i128 = 0
+  for _ in 0..min(rng.between(1, 2 * max_count), max_count) {
+    digits = 10 * digits + [0, 9, rng.below(10)][rng.below(3)]
+  }
+
+  digits
+}
+
+fn random_span(edit rng: Rng, scale: Scale) -> Span {
+  first = random_limit(edit rng, scale)
+  second = if rng.chance(0.2) { first } else { random_limit(edit rng, scale) }
+  Span {
+    low: if rng.chance(0.5) { min(first, second) } else { none },
+    high: if rng.chance(0.5) { max(first, second) } else { none },
+  }
+}
+
+fn Span.is_valid(self, scale: Scale) -> Bool {
+  if @low is some(low) and @is_under(low) { return false }
+  [@low, @high].filter_map(limit => limit).all(limit => match scale {
+    :length => 0 <= limit <= one * Int.max_value()
+    :integer => limit % one == 0
+    :number => true
+  })
 }
 
 fn random_member(edit rng: Rng, name: Str, depth: Int, is_case: Bool) -> Member {
@@ -61,11 +102,11 @@ fn random_members(edit rng: Rng, depth: Int, is_case: Bool) -> List<Member> {
 fn random_form(edit rng: Rng, depth: Int) -> Form {
   match rng.between(if depth == 0 { 5 } else { 0 }, if depth >= 2 { 5 } else { 9 }) {
     0 => :boolean
-    1 => :integer(random_span(edit rng))
-    2 => :number(random_span(edit rng))
-    3 => :text(random_span(edit rng))
+    1 => :integer(random_span(edit rng, :integer))
+    2 => :number(random_span(edit rng, :number))
+    3 => :text(random_span(edit rng, :length))
     4 | 5 => :named(rng.below(type_count))
-    6 => :list(random_span(edit rng), random_form(edit rng, depth + 1))
+    6 => :list(random_span(edit rng, :length), random_form(edit rng, depth + 1))
     7 => :choice(random_members(edit rng, depth, true))
     else => :record(random_members(edit rng, depth, false))
   }
@@ -74,20 +115,34 @@ fn random_form(edit rng: Rng, depth: Int) -> Form {
 fn revised(edit rng: Rng, form: Form) -> Form {
   if rng.chance(0.04) { return random_form(edit rng, 1) }
   match form {
-    :integer(span) | :number(span) if rng.chance(0.3) => {
-      next = revised_span(edit rng, span)
-      if rng.chance(0.5) { :integer(next) } else { :number(next) }
+    :integer(span) | :number(span) if rng.chance(0.5) => {
+      if rng.chance(0.5) {
+        :integer(revised_span(edit rng, span, :integer))
+      } else {
+        :number(revised_span(edit rng, span, :number))
+      }
     }
-    :text(span) => :text(revised_span(edit rng, span))
-    :list(span, item) => :list(revised_span(edit rng, span), revised(edit rng, item))
+    :text(span) => :text(revised_span(edit rng, span, :length))
+    :list(span, item) => :list(revised_span(edit rng, span, :length), revised(edit rng, item))
     :record(fields) => :record(revised_members(edit rng, fields, false))
     :choice(cases) => :choice(revised_members(edit rng, cases, true))
     else => form
   }
 }
 
-fn revised_span(edit rng: Rng, span: Span) -> Span {
-  if rng.chance(0.3) { random_span(edit rng) } else { span }
+// A limit is often moved by the least that it can be, which a rounded comparison would miss.
+fn revised_span(edit rng: Rng, span: Span, scale: Scale) -> Span {
+  step = if scale is :number and rng.chance(0.7) { finest_step } else { one }
+  next = if rng.chance(0.6) {
+    span
+  } else {
+    Span {
+      low: span.low.map(low => low + step * rng.between(-1, 1)),
+      high: span.high.map(high => high + step * rng.between(-1, 1)),
+    }
+  }
+
+  if rng.chance(0.25) or not next.is_valid(scale) { random_span(edit rng, scale) } else { next }
 }
 
 fn revised_members(edit rng: Rng, members: [Member], is_case: Bool) -> List<Member> {
@@ -104,7 +159,7 @@ fn revised_members(edit rng: Rng, members: [Member], is_case: Bool) -> List<Memb
 
 // ## Writing them out
 
-// Each call has new names for the types, and a new order for everything.
+// Each call has new names for the types, a new order for everything, and new spellings of limits.
 fn written(edit rng: Rng, service: Service) -> Text {
   var names: List<Text> = ["A", "B", "C", "D"], lines = List<Text>()
   rng.shuffle(edit names)
@@ -121,10 +176,11 @@ fn written_form(edit rng: Rng, names: [Text], form: Form) -> Text {
   match form {
     :bare => ""
     :boolean => "boolean"
-    :integer(span) => "integer{span.written()}"
-    :number(span) => "number{span.written()}"
-    :text(span) => "text{span.written()}"
-    :list(span, item) => "list{span.written()} of {written_form(edit rng, names, item)}"
+    :integer(span) => "integer{span.written(edit rng, :integer)}"
+    :number(span) => "number{span.written(edit rng, :number)}"
+    :text(span) => "text{span.written(edit rng, :length)}"
+    :list(span, item) =>
+      "list{span.written(edit rng, :length)} of {written_form(edit rng, names, item)}"
     :named(id) => names[id]
     :record(members) | :choice(members) => {
       var parts = members.map(member => {
@@ -138,23 +194,35 @@ fn written_form(edit rng: Rng, names: [Text], form: Form) -> Text {
   }
 }
 
-fn Span.written(self) -> Text {
-  "({@low.map(n => "{n}") else ""}..{@high.map(n => "{n}") else ""})"
+fn Span.written(self, edit rng: Rng, scale: Scale) -> Text {
+  ends =
+    [@low, @high].map(limit => limit.map(amount => written_limit(edit rng, amount, scale)) else "")
+  "({ends.join("..")})"
+}
+
+// Any zeros that don't matter may be there or not.
+fn written_limit(edit rng: Rng, amount: Amount, scale: Scale) -> Text {
+  sign = if amount < 0 or (amount == 0 and rng.chance(0.2)) { "-" } else { "" }
+  whole = "{sign}{"0".repeat(rng.below(2))}{amount.abs() / one}"
+  var places = "{amount.abs() % one}".pad_start(12, '0')
+  while places.ends_with("0") and (scale is :length or rng.chance(0.95)) { _ = places.pop() }
+  if places.is_empty() { whole } else { "{whole}.{places}" }
 }
 
 // ## Sending messages
 
-fn Span.is_over(self, halves: Int) -> Bool { @low is some(low) and halves < 2 * low }
-fn Span.is_under(self, halves: Int) -> Bool { @high is some(high) and halves > 2 * high }
+fn Span.is_over(self, amount: Amount) -> Bool { @low is some(low) and amount < low }
+fn Span.is_under(self, amount: Amount) -> Bool { @high is some(high) and amount > high }
 
-// The numbers from `first` to 3 that are in the span, in halves.
-fn Span.samples(self, first: Int, step: Int) -> List<Int> {
-  var found = List<Int>()
-  for halves in 2 * first..=6 by step {
-    if not @is_over(halves) and not @is_under(halves) { found.push(halves) }
+// If any amount in the span is too little, too much or not whole, then one of these is.
+fn Span.samples(self, scale: Scale) -> List<Amount> {
+  lowest = @low else if scale is :length { 0 } else { -beyond_limits }
+  highest = @high else beyond_limits
+  if scale is :number and lowest < highest {
+    [lowest, lowest + 1, highest]
+  } else {
+    [lowest, highest]
   }
-
-  found
 }
 
 // Returns some message of this form, if there's one. A smallest one never repeats a named type
@@ -163,15 +231,11 @@ fn simplest(service: Service, form: Form, names_left: Int = type_count) -> Messa
   match form {
     :bare => :bare
     :boolean => :boolean
-    :integer(span) | :number(span) => :number(span.samples(-1, 2)[0])
+    :integer(span) | :number(span) => :number(span.low else span.high else 0)
     :text(span) => :text(span.low else 0)
     :list(span, item) => {
       length = span.low else 0
-      if length == 0 {
-        :list([])
-      } else {
-        :list(List.filled(length, try simplest(service, item, names_left)))
-      }
+      if length == 0 { :empty_list } else { :list(length, try simplest(service, item, names_left)) }
     }
     :record(members) => {
       var fields = List<(Text, Message)>()
@@ -202,12 +266,14 @@ fn samples(service: Service, form: Form, depth: Int) -> List<Message> {
   if depth < 0 { return [plain] }
   match form {
     :bare | :boolean => [plain]
-    :integer(span) => span.samples(-1, 2).map(halves => Message.number(halves))
-    :number(span) => span.samples(-1, 1).map(halves => Message.number(halves))
-    :text(span) => span.samples(0, 2).map(halves => Message.text(halves / 2))
-    :list(span, item) => samples(service, item, depth - 1).flat_map(sample => {
-      span.samples(0, 2).map(halves => Message.list(List.filled(halves / 2, sample)))
-    })
+    :integer(span) => span.samples(:integer).map(amount => Message.number(amount))
+    :number(span) => span.samples(:number).map(amount => Message.number(amount))
+    :text(span) => span.samples(:length).map(length => Message.text(length))
+    :list(span, item) => {
+      [_, longest] = span.samples(:length) else panic("a length has two samples")
+      if longest == 0 { return [plain] }
+      [plain] + samples(service, item, depth - 1).map(sample => Message.list(longest, sample))
+    }
     :record(members) => {
       :record(required) = plain else panic("a record's message is a record")
       [plain] + members.flat_map(member => {
@@ -233,23 +299,24 @@ fn Reader.complain(edit self, path: Str, about: Str) {
   _ = @complaints.add(Complaint { path, about })
 }
 
-fn Reader.check_span(edit self, path: Str, span: Span, halves: Int) {
-  if span.is_over(halves) { @complain(path, "too little") }
-  if span.is_under(halves) { @complain(path, "too much") }
+fn Reader.check_span(edit self, path: Str, span: Span, amount: Amount) {
+  if span.is_over(amount) { @complain(path, "too little") }
+  if span.is_under(amount) { @complain(path, "too much") }
 }
 
 fn Reader.validate(edit self, path: Str, form: Form, message: Message) {
   match (form, message) {
     (:named(id), _) => @validate(path, @service[id], message)
     (:bare, :bare) | (:boolean, :boolean) => {}
-    (:integer(span) | :number(span), :number(halves)) => {
-      if form is :integer(_) and halves % 2 != 0 { @complain(path, "fraction") }
-      @check_span(path, span, halves)
+    (:integer(span) | :number(span), :number(amount)) => {
+      if form is :integer(_) and amount % one != 0 { @complain(path, "fraction") }
+      @check_span(path, span, amount)
     }
-    (:text(span), :text(length)) => @check_span(path, span, 2 * length)
-    (:list(span, item), :list(items)) => {
-      @check_span(path, span, 2 * items.size)
-      for each in items { @validate("{path}*", item, each) }
+    (:text(span), :text(length)) => @check_span(path, span, length)
+    (:list(span, _), :empty_list) => @check_span(path, span, 0)
+    (:list(span, item), :list(length, each_item)) => {
+      @check_span(path, span, length)
+      @validate("{path}*", item, each_item)
     }
     (:record(members), :record(fields)) => {
       for member in members {
