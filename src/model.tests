@@ -260,10 +260,12 @@ fn simplest(service: Service, form: Form, names_left: Int = type_count) -> Messa
   }
 }
 
-// Returns messages that between them try everything the form allows, down to `depth` steps.
-fn samples(service: Service, form: Form, depth: Int) -> List<Message> {
+// Returns messages that between them try everything the form allows, down to `depth` steps. They
+// start by following `route`, which is written as a Complaint's path is.
+fn samples(service: Service, form: Form, depth: Int, route: Str) -> List<Message> {
   plain = simplest(service, form) else panic("the service is valid")
   if depth < 0 { return [plain] }
+  rest = route[min(1, route.size)..]
   match form {
     :bare | :boolean => [plain]
     :integer(span) => span.samples(:integer).map(amount => Message.number(amount))
@@ -272,21 +274,25 @@ fn samples(service: Service, form: Form, depth: Int) -> List<Message> {
     :list(span, item) => {
       [_, longest] = span.samples(:length) else panic("a length has two samples")
       if longest == 0 { return [plain] }
-      [plain] + samples(service, item, depth - 1).map(sample => Message.list(longest, sample))
+      [plain] + samples(service, item, depth - 1, rest).map(sample => Message.list(longest, sample))
     }
     :record(members) => {
       :record(required) = plain else panic("a record's message is a record")
-      [plain] + members.flat_map(member => {
+      [plain] + on_route(members, route).flat_map(member => {
         others = required.filter(field => field.0 != member.name)
-        samples(service, member.form, depth - 1)
+        samples(service, member.form, depth - 1, rest)
           .map(held => Message.record(others + [(member.name, held)]))
       })
     }
-    :choice(cases) => cases.flat_map(case => {
-      samples(service, case.form, depth - 1).map(held => Message.case(case.name, held))
+    :choice(cases) => on_route(cases, route).flat_map(case => {
+      samples(service, case.form, depth - 1, rest).map(held => Message.case(case.name, held))
     })
-    :named(id) => samples(service, service[id], depth)
+    :named(id) => samples(service, service[id], depth, route)
   }
+}
+
+fn on_route(members: [Member], route: Str) -> List<Member> {
+  members.filter(member => route.is_empty() or route.starts_with(member.name))
 }
 
 // ## Reading them
@@ -343,12 +349,19 @@ fn Reader.validate(edit self, path: Str, form: Form, message: Message) {
 
 // ## Comparing that with the findings
 
-const max_steps = 3
+// How deep the model looks for what the checker has missed.
+const max_steps = 4
 
-fn complaints(side: Side, sender: Service, receiver: Service, id: Size) -> List<Complaint> {
-  var reader = Reader { service: receiver, side }
-  for message in samples(sender, :named(id), max_steps) { reader.validate("", :named(id), message) }
-  reader.complaints.keys().filter(complaint => complaint.path.size <= max_steps)
+// One side of the operation that sends and receives the type `id`.
+data Exchange { side: Side, sender: Service, receiver: Service, id: Size }
+
+fn Exchange.complaints(self, depth: Int, route: Str = "") -> List<Complaint> {
+  var reader = Reader { service: @receiver, side: @side }
+  for message in samples(@sender, :named(@id), depth, route) {
+    reader.validate("", :named(@id), message)
+  }
+
+  reader.complaints.keys().filter(complaint => complaint.path.size <= depth)
 }
 
 fn subject(problem: Problem) -> Text {
@@ -369,14 +382,21 @@ fn as_complaints(finding: Finding) -> List<Complaint> {
   })
 }
 
-fn expect_agreement(found: [Finding], real: [Complaint]) {
+fn expect_agreement(all_found: [Finding], exchange: Exchange) {
+  found = all_found.filter(finding => finding.side == exchange.side)
+  for finding in found {
+    expect not finding.paths.is_empty() and finding.paths.map(path => path.size).is_sorted()
+  }
+
+  // However long a path is, some message goes wrong at the end of it.
   listed = found.flat_map(as_complaints)
+  expect Set.of(listed).size == listed.size
   for complaint in listed {
-    expect complaint.path.size > max_steps or real.has(complaint)
+    expect exchange.complaints(complaint.path.size, complaint.path).has(complaint)
   }
 
   // A path may only be left out if it repeats a step, and then a finding has to say so.
-  for complaint in real.filter(each => not listed.has(each)) {
+  for complaint in exchange.complaints(max_steps).filter(each => not listed.has(each)) {
     expect Set.of(complaint.path.bytes).size < complaint.path.size
     expect found.any(
       finding => finding.has_more_paths and subject(finding.problem) == complaint.about
@@ -410,10 +430,8 @@ test "the findings are exactly where real messages go wrong" (seed: u64) {
   for id in 0..type_count {
     found: List<Finding> = if affected.get("op{id}") is some(:changed(all)) { all } else { [] }
     expect affected.has("op{id}") == not found.is_empty()
-    requests = found.filter(finding => finding.side is :request)
-    responses = found.filter(finding => finding.side is :response)
-    expect_agreement(requests, complaints(:request, published, proposed, id))
-    expect_agreement(responses, complaints(:response, proposed, published, id))
+    expect_agreement(found, Exchange { side: :request, sender: published, receiver: proposed, id })
+    expect_agreement(found, Exchange { side: :response, sender: proposed, receiver: published, id })
   }
 }
 
