@@ -33,6 +33,7 @@ pub fn is_word(name: Str) -> Bool {
 
 pub fn parse(text: Str) -> Document {
   var input = scan.new(text, scan.Comments { line: "#" }), document = Document {}
+  reject_lone_returns(input, text)
   _ = input.eat("\u{feff}")
   while input.skip_to_token() is not none {
     if input.eat_keyword("type", word_bytes) {
@@ -47,6 +48,18 @@ pub fn parse(text: Str) -> Document {
   reject_repeats(input, "type", document.definitions.map(definition => definition.name))
   reject_repeats(input, "operation", document.operations.map(operation => operation.name))
   document
+}
+
+// Many editors start a new line at a lone CR, but a comment doesn't end there. It would swallow the
+// operations after it, and then nobody would be told that a release breaks them.
+fn reject_lone_returns(input: Scanner, text: Str) {
+  var at = 0
+  while text.bytes[at..].find('\r') is some(distance) {
+    at += distance + 1
+    if text.get(at) != '\n' {
+      fail input.error_at(at - 1, "a line has to end with LF or CR LF")
+    }
+  }
 }
 
 fn parse_definition(edit input: Scanner) -> Definition {

@@ -43,6 +43,12 @@ test "a byte-order mark and CR LF are accepted" {
   expect parse("\u{feff}type A = text\r\n# B\r\ntype C = A\r\n").definitions.size == 2
 }
 
+test "a lone CR is refused, so that a comment can't hide the lines after it" {
+  expect error_in("type A = text\r\n# B\rtype B = text\r\n")
+    == "2:4: a line has to end with LF or CR LF"
+  expect error_in("type A = text\r") == "1:14: a line has to end with LF or CR LF"
+}
+
 test "a mistake is reported with its position" {
   expect error_in("record A") == "1:1: expected `type` or `operation`"
   expect error_in("type A =\ntype B = text") == "2:1: expected a type"
