@@ -1,6 +1,7 @@
 // These tests run the real main on a simulated machine.
 import tasks
 import server/scenarios { CommandResult, run_command, start_command, write_file }
+import ./reading
 
 const published: Str = embed "../examples/published.api"
 const proposed: Str = embed "../examples/proposed.api"
@@ -64,14 +65,44 @@ test "a report that can't be written isn't taken for a pass" with scenarios {
   })
 }
 
-// Changes one byte of a valid input, or truncates the input there. A loop that stops making
-// progress runs into the limits and fails this test.
-test "damaged input doesn't hang the program" (position: u16, new_byte: u8?) {
+// Changes one byte of a valid input, or truncates the input there.
+fn damaged_input(position: u16, new_byte: u8?) -> List<u8> {
   var input = copy proposed.bytes
   index = Int(position) % input.size
   if new_byte is some(byte) { input[index] = byte } else { input.truncate(index) }
+  input
+}
+
+// A loop that stops making progress runs into the limits and fails this test.
+test "damaged input doesn't hang the program" (position: u16, new_byte: u8?) {
+  input = damaged_input(position, new_byte)
   _ = tasks.isolated(limits: tasks.Limits { cpu: :total(1s), memory: 1 << 28 }, () => {
     damaged = resolve.read(input.utf8_lossy()) catch _ { return "" }
     report.text(verdict.check(resolve.read(published), damaged, 20), 3)
+  })
+}
+
+// The other file is the undamaged one, so damage that went unnoticed would be a pass.
+test "damaged input is refused with no report, or judged by what it now says" (
+  position: u16,
+  new_byte: u8?,
+  is_published: Bool,
+) with scenarios {
+  input = damaged_input(position, new_byte)
+  intact = reading.read_plainly(proposed) else panic("the example is valid")
+  with_tool(() => {
+    write_file("bad", input)
+    answer = run_command(if is_published { "bad new" } else { "new bad" })
+    if reading.read_plainly(input) is some(damaged) {
+      (before, after) = if is_published { (damaged, intact) } else { (intact, damaged) }
+      affected = verdict.check(before, after, 20)
+      expect answer.exit_code == if affected.is_empty() { 0 } else { 1 }
+      expect answer.stdout.lines().last()
+        == report.text(affected, before.operations.size).lines().last()
+      expect answer.stderr == ""
+    } else {
+      expect answer.exit_code == 2 and answer.stdout == ""
+      expect answer.stderr.starts_with("breakcheck: bad:") and answer.stderr.count("\n") == 1
+    }
   })
 }
