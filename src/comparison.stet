@@ -4,8 +4,11 @@ part comparison_proofs
 
 import graph
 import ./description { Description, Operation, Shape }
+import ./fraction { Fraction }
 import ./judge { Pair, Part, Problem, Side }
+import ./limits { Limits }
 import ./meaning { Twins, UnknownFields, Value, fits }
+import ./number { Number }
 
 // The two descriptions' shapes, in the roles that they have on one side.
 pub data Comparison { side: Side, sender: [Shape], reader: [Shape] }

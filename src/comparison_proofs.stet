@@ -58,6 +58,10 @@ proof fn value_is_read(
   sent = messages.sender[pair.sent]
   read = messages.reader[pair.read]
   match value {
+    :number(amount) => if sent is :integer(from) | :number(from)
+        and read is :integer(to) | :number(to) {
+      number_is_read(amount, from, to)
+    }
     :list(items) => if sent is :list(_, from) and read is :list(_, to) {
       prove every item in items { fits(item, messages.reader, to, unknown) } by {
         inner = Pair { sent: from, read: to }
@@ -82,6 +86,26 @@ proof fn value_is_read(
       value_is_read(messages, pairs, broken, inner, held)
     }
     else => {}
+  }
+}
+
+proof fn number_is_read(amount: Fraction, from: Limits<Number>, to: Limits<Number>) {
+  require meaning.is_in_range(amount, from), from.are_within(to)
+  claim meaning.is_in_range(amount, to)
+  claim if from.low is some(only) and from.high == only and only.is_whole() { amount.is_whole() }
+
+  if from.low is some(low) and to.low is some(limit) {
+    number.order_is_numeric(low, limit)
+    fraction.lies_somewhere(amount, limit.value(), low.value())
+  }
+
+  if from.high is some(high) and to.high is some(limit) {
+    number.order_is_numeric(limit, high)
+    fraction.lies_somewhere(limit.value(), amount, high.value())
+  }
+
+  if from.low is some(only) and from.high == only and only.is_whole() {
+    fraction.equal_to_whole_is_whole(only.value(), amount)
   }
 }
 

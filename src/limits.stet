@@ -3,10 +3,6 @@
 // Both ends are included. An end that's none has no limit.
 pub data Limits<T> { low: T? = none, high: T? = none }
 
-pub spec fn Limits.allow<T: Ordered>(self, value: T) -> Bool {
-  (if @low is some(low) { low <= value }) and (if @high is some(high) { value <= high })
-}
-
 pub spec fn Limits.are_within<T: Ordered>(self, other: Limits<T>) -> Bool {
   (if other.low is some(limit) { @low is some(low) and limit <= low })
     and (if other.high is some(limit) { @high is some(high) and high <= limit })

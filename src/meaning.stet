@@ -1,18 +1,20 @@
 // What a description means: which messages it allows. The checker never builds a message, so this
 // is only for claims. It says nothing of how two descriptions are compared.
 import ./description { Description, Operation, Shape }
+import ./fraction { Fraction }
+import ./limits { Limits }
 import ./number { Number }
 
-pub type Value =
+pub spec type Value =
   | nothing
   | boolean(Bool)
-  | number(Number)
+  | number(Fraction)
   | text(length: Int)
   | list(List<Value>)
   | record(List<Entry>)
   | case(name: Text, held: Value)
 
-pub data Entry { name: Text, value: Value }
+pub spec data Entry { name: Text, value: Value }
 
 // Whether a record may have fields that its shape doesn't list.
 pub type UnknownFields = refused | ignored
@@ -23,13 +25,16 @@ pub spec fn fits(value: Value, shapes: [Shape], id: Int, unknown: UnknownFields)
     :nothing => shape is :nothing
     :boolean(_) => shape is :boolean
     :number(amount) => {
-      (shape is :number(range) and range.allow(amount))
-        or (shape is :integer(whole_range) and whole_range.allow(amount) and amount.is_whole())
+      (shape is :number(range) and is_in_range(amount, range))
+        or (shape is :integer(whole_range)
+          and is_in_range(amount, whole_range)
+          and amount.is_whole())
     }
-    :text(length) => shape is :text(lengths) and lengths.allow(length)
+    :text(length) => shape is :text(lengths) and is_length_in(length, lengths)
     :list(items) => {
       :list(lengths, item_id) = shape else return false
-      lengths.allow(items.size) and every item in items { fits(item, shapes, item_id, unknown) }
+      is_length_in(items.size, lengths)
+        and every item in items { fits(item, shapes, item_id, unknown) }
     }
     :record(entries) => {
       :record(fields) = shape else return false
@@ -50,6 +55,17 @@ pub spec fn fits(value: Value, shapes: [Shape], id: Int, unknown: UnknownFields)
         and fits(held, shapes, case, unknown)
     }
   }
+}
+
+pub spec fn is_in_range(amount: Fraction, range: Limits<Number>) -> Bool {
+  (if range.low is some(low) { not amount.is_below(low.value()) })
+    and (if range.high is some(high) { not high.value().is_below(amount) })
+}
+
+pub spec fn is_length_in(length: Int, lengths: Limits<Int>) -> Bool {
+  length >= 0
+    and (if lengths.low is some(low) { low <= length })
+    and (if lengths.high is some(high) { length <= high })
 }
 
 // Whether the proposed service accepts every request that an old client may send to an operation,

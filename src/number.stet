@@ -18,7 +18,10 @@ pub type Number {
 
 Number is Ordered
 
-pub spec fn Number.value(self) -> Fraction { fraction.of_decimal(@text) }
+pub spec fn Number.value(self) -> Fraction {
+  opaque
+  fraction.of_decimal(@text)
+}
 
 pub proof fn order_is_numeric(a: Number, b: Number) {
   claim (a < b) == a.value().is_below(b.value())
