@@ -38,6 +38,10 @@ pub type Problem =
 // Returns the problems at this place, but not those inside its parts.
 pub fn problems(side: Side, sent: Shape, read: Shape) -> List<Problem> {
   claim result.is_empty() == agree(side, sent, read)
+  claim every problem in result { has_problem(side, sent, read, problem) }
+  claim every problem: Problem {
+    if has_problem(side, sent, read, problem) { result.has(problem) }
+  }
 
   match (sent, read) {
     (:nothing, :nothing) | (:boolean, :boolean) => []
@@ -63,6 +67,11 @@ pub fn parts(sent: Shape, read: Shape) -> List<Part> {
   claim every part in result { is_inside(part.pair, sent, read) }
   claim every pair: Pair {
     if is_inside(pair, sent, read) { result.any(part => part.pair == pair) }
+  }
+
+  claim every part in result { inside(sent, read, part.step) == part.pair }
+  claim every step: Step {
+    if inside(sent, read, step) is some(pair) { result.has(Part { step, pair }) }
   }
 
   match (sent, read) {
@@ -171,4 +180,65 @@ pub spec fn is_inside(pair: Pair, sent: Shape, read: Shape) -> Bool {
     }
     else => false
   }
+}
+
+// The pair that one step leads to, if the sender may send it and the reader will look at it.
+pub spec fn inside(sent: Shape, read: Shape, step: Step) -> Pair? {
+  match (sent, read, step) {
+    (:list(length, from), :list(_, to), :item) if length.high != 0 => Pair { sent: from, read: to }
+    (:record(from), :record(to), :field(name)) => Pair {
+      sent: (try from.get(name)).shape,
+      read: (try to.get(name)).shape,
+    }
+    (:choice(from), :choice(to), :case(name)) => Pair {
+      sent: try from.get(name),
+      read: try to.get(name),
+    }
+    else => none
+  }
+}
+
+// Whether all that `problem` says of the two shapes is so.
+pub spec fn has_problem(side: Side, sent: Shape, read: Shape, problem: Problem) -> Bool {
+  match (sent, read) {
+    (:integer(from) | :number(from), :integer(to) | :number(to)) => match problem {
+      :fraction => sent is :number(_)
+        and read is :integer(_)
+        and not (from.low is some(only) and from.high == only and only.is_whole())
+      :too_low(excess) => excess.is_below(from, to)
+      :too_high(excess) => excess.is_above(from, to)
+      else => false
+    }
+    (:text(from), :text(to)) | (:list(from, _), :list(to, _)) => match problem {
+      :too_short(kind, excess) => kind == kind_of(sent) and excess.is_below(from, to)
+      :too_long(kind, excess) => kind == kind_of(sent) and excess.is_above(from, to)
+      else => false
+    }
+    (:record(from), :record(to)) => match problem {
+      :absent_field(name) => is_required(to, name) and not from.has(name)
+      :optional_field(name) =>
+        is_required(to, name) and from.has(name) and not is_required(from, name)
+      :unknown_field(name) => side is :request and from.has(name) and not to.has(name)
+      else => false
+    }
+    (:choice(from), :choice(to)) =>
+      problem is :unknown_case(name) and from.has(name) and not to.has(name)
+    else => kind_of(sent) != kind_of(read) and problem == :other_kind(kind_of(sent), kind_of(read))
+  }
+}
+
+pub spec fn is_required(fields: Map<Text, Field>, name: Text) -> Bool {
+  fields.get(name) is some(field) and not field.is_optional
+}
+
+pub spec fn Excess.is_below<T: Ordered>(self, sent: Limits<T>, read: Limits<T>) -> Bool {
+  @sender_limit == sent.low
+    and read.low == @reader_limit
+    and (if sent.low is some(low) { low < @reader_limit })
+}
+
+pub spec fn Excess.is_above<T: Ordered>(self, sent: Limits<T>, read: Limits<T>) -> Bool {
+  @sender_limit == sent.high
+    and read.high == @reader_limit
+    and (if sent.high is some(high) { @reader_limit < high })
 }
