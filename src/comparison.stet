@@ -5,7 +5,7 @@ part comparison_proofs
 import graph
 import ./description { Description, Operation, Shape }
 import ./fraction { Fraction }
-import ./judge { Pair, Part, Problem, Side }
+import ./judge { Pair, Part, Problem, Side, Step }
 import ./limits { Limits }
 import ./meaning { Twins, UnknownFields, Value, fits }
 import ./number { Number }
@@ -29,11 +29,62 @@ pub fn root(side: Side, published: Operation, proposed: Operation) -> Pair {
 }
 
 pub fn Comparison.problems(self, pair: Pair) -> List<Problem> {
+  claim @are_problems_at(pair, result)
+
   judge.problems(@side, @sender[pair.sent], @reader[pair.read])
 }
 
 pub fn Comparison.parts(self, pair: Pair) -> List<Part> {
+  claim every part in result { @inside(pair, part.step) == part.pair }
+  claim every step: Step {
+    if @inside(pair, step) is some(inner) { result.has(Part { step, pair: inner }) }
+  }
+
   judge.parts(@sender[pair.sent], @reader[pair.read])
+}
+
+pub spec fn Comparison.has_problem(self, pair: Pair, problem: Problem) -> Bool {
+  opaque
+  @is_valid(pair) and judge.has_problem(@side, @sender[pair.sent], @reader[pair.read], problem)
+}
+
+pub spec fn Comparison.are_problems_at(self, pair: Pair, problems: [Problem]) -> Bool {
+  (every problem in problems { @has_problem(pair, problem) }) and every problem: Problem {
+    if @has_problem(pair, problem) { problems.has(problem) }
+  }
+}
+
+pub spec fn Comparison.inside(self, pair: Pair, step: Step) -> Pair? {
+  opaque
+  if @is_valid(pair) { judge.inside(@sender[pair.sent], @reader[pair.read], step) } else { none }
+}
+
+// The pair that a path leads to, if both descriptions have it and the sender may use it.
+pub spec fn Comparison.follow(self, pair: Pair, path: [Step]) -> Pair? {
+  decreases path.size
+
+  if path.size == 0 { return pair }
+  @follow(try @inside(pair, path[0]), path[1..])
+}
+
+// A path of any length, for an `every` or an `any` to range over.
+pub spec data Route { steps: List<Step> }
+
+pub spec fn Comparison.leads_to(self, pair: Pair, route: Route, problem: Problem) -> Bool {
+  @follow(pair, route.steps) is some(end) and @has_problem(end, problem)
+}
+
+pub spec fn Comparison.is_broken(self, pair: Pair) -> Bool {
+  any route: Route {
+    any problem: Problem { @leads_to(pair, route, problem) }
+  }
+}
+
+// Whether `pairs` has each broken pair that's at or below `root`.
+pub spec fn Comparison.is_covered(self, root: Pair, pairs: Set<Pair>) -> Bool {
+  every route: Route {
+    if @follow(root, route.steps) is some(pair) and @is_broken(pair) { pairs.has(pair) }
+  }
 }
 
 // Whether the reader can read every value that the sender may send at this place.
@@ -62,6 +113,8 @@ pub spec fn Comparison.are_twins(self, pair: Pair, twins: Set<Twins>) -> Bool {
 // Returns the pairs at or below `roots` that have a problem, or have one anywhere inside them.
 pub fn Comparison.broken_pairs(self, roots: [Pair]) -> Set<Pair> {
   claim every root in roots { result.has(root) or @is_safe(root) }
+  claim every root in roots { @is_covered(root, result) }
+  claim every pair in result { @is_broken(pair) }
   claim every twins: Set<Twins> {
     every pair in result { not @are_twins(pair, twins) }
   }
@@ -86,8 +139,24 @@ pub fn Comparison.broken_pairs(self, roots: [Pair]) -> Set<Pair> {
     unbroken_is_safe(self, pairs, broken, root)
   }
 
+  prove @holds_parts(pairs)
+  prove every root in roots { @is_covered(root, broken) } by {
+    broken_are_covered(self, pairs, broken, root)
+  }
+
   // Nothing is marked as broken without a reason.
   prove @is_explained(broken.keys())
+  prove every pair in faulty {
+    any problem: Problem { @has_problem(pair, problem) }
+  } by {
+    prove @has_problem(pair, @problems(pair)[0])
+  }
+
+  prove @is_traced(broken.keys())
+  prove every at in 0..broken.size { @is_broken(broken.keys()[at]) } by {
+    traced_is_broken(self, broken.keys(), at)
+  }
+
   prove every twins: Set<Twins> {
     every at in 0..broken.size { not @are_twins(broken.keys()[at], twins) }
   } by {

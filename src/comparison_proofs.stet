@@ -130,3 +130,161 @@ proof fn twins_are_unbroken(messages: Comparison, twins: Set<Twins>, broken: [Pa
     }
   }
 }
+
+// Why the pairs that are found are just those from which a path leads to a problem.
+
+pub proof fn follow_further(messages: Comparison, pair: Pair, path: [Step], step: Step) {
+  claim messages.follow(pair, path + [step])
+    == if messages.follow(pair, path) is some(end) { messages.inside(end, step) } else { none }
+  decreases path.size
+
+  if path.size > 0 and messages.inside(pair, path[0]) is some(inner) {
+    follow_further(messages, inner, path[1..], step)
+    prove (path + [step])[1..] == path[1..] + [step]
+  }
+}
+
+pub proof fn problem_breaks(messages: Comparison, pair: Pair, problem: Problem) {
+  require messages.has_problem(pair, problem)
+  claim messages.is_broken(pair)
+
+  prove messages.leads_to(pair, Route { steps: [] }, problem)
+}
+
+pub proof fn broken_part_breaks(messages: Comparison, outer: Pair, step: Step, inner: Pair) {
+  require messages.inside(outer, step) == inner, messages.is_broken(inner)
+  claim messages.is_broken(outer)
+
+  prove every route: Route {
+    every problem: Problem {
+      if messages.leads_to(inner, route, problem) { messages.is_broken(outer) }
+    }
+  } by {
+    prove ([step] + route.steps)[1..] == route.steps
+    prove messages.leads_to(outer, Route { steps: [step] + route.steps }, problem)
+  }
+}
+
+proof fn part_has_step(messages: Comparison, outer: Pair, inner: Pair) {
+  require messages.contains(outer, inner)
+  claim any step: Step { messages.inside(outer, step) == inner }
+
+  match (messages.sender[outer.sent], messages.reader[outer.read]) {
+    (:record(from), :record(to)) => {
+      prove every name, field in from {
+        if to.get(name) is some(other) {
+          messages.inside(outer, :field(name)) == Pair { sent: field.shape, read: other.shape }
+        }
+      }
+    }
+    (:choice(from), :choice(to)) => {
+      prove every name, sent in from {
+        if to.get(name) is some(read) { messages.inside(outer, :case(name)) == Pair { sent, read } }
+      }
+    }
+    else => { prove messages.inside(outer, :item) == inner }
+  }
+}
+
+spec fn Comparison.is_traced(self, broken: [Pair]) -> Bool {
+  every at in 0..broken.size {
+    (any problem: Problem { @has_problem(broken[at], problem) })
+      or any earlier in 0..at { @contains(broken[at], broken[earlier]) }
+  }
+}
+
+proof fn traced_is_broken(messages: Comparison, broken: [Pair], at: Int) {
+  require messages.is_traced(broken), 0 <= at < broken.size
+  claim messages.is_broken(broken[at])
+  decreases at
+
+  pair = broken[at]
+  prove every problem: Problem {
+    if messages.has_problem(pair, problem) { messages.is_broken(pair) }
+  } by {
+    problem_breaks(messages, pair, problem)
+  }
+
+  prove every earlier in 0..at {
+    if messages.contains(pair, broken[earlier]) { messages.is_broken(pair) }
+  } by {
+    traced_is_broken(messages, broken, earlier)
+    part_has_step(messages, pair, broken[earlier])
+    prove every step: Step {
+      if messages.inside(pair, step) == broken[earlier] { messages.is_broken(pair) }
+    } by {
+      broken_part_breaks(messages, pair, step, broken[earlier])
+    }
+  }
+}
+
+spec fn Comparison.holds_parts(self, pairs: Set<Pair>) -> Bool {
+  every outer in pairs {
+    every inner: Pair {
+      if @contains(outer, inner) { pairs.has(inner) }
+    }
+  }
+}
+
+proof fn paths_stay_within(
+  messages: Comparison,
+  pairs: Set<Pair>,
+  broken: Set<Pair>,
+  pair: Pair,
+  path: [Step],
+) {
+  require messages.holds_parts(pairs), messages.is_closed(pairs, broken), pairs.has(pair)
+  claim if messages.follow(pair, path) is some(end) {
+    pairs.has(end) and (broken.has(pair) or not broken.has(end))
+  }
+
+  decreases path.size
+
+  if path.size > 0 and messages.inside(pair, path[0]) is some(inner) {
+    prove messages.contains(pair, inner) by { unfold messages.inside(pair, path[0]) }
+    paths_stay_within(messages, pairs, broken, inner, path[1..])
+  }
+}
+
+proof fn agreeing_has_no_problem(messages: Comparison, pair: Pair, problem: Problem) {
+  require messages.agrees(pair)
+  claim not messages.has_problem(pair, problem)
+
+  unfold messages.has_problem(pair, problem)
+}
+
+proof fn broken_are_covered(messages: Comparison, pairs: Set<Pair>, broken: Set<Pair>, root: Pair) {
+  require messages.holds_parts(pairs), messages.is_closed(pairs, broken), pairs.has(root)
+  claim messages.is_covered(root, broken)
+
+  prove every route: Route {
+    if messages.follow(root, route.steps) is some(pair) and not broken.has(pair) {
+      not messages.is_broken(pair)
+    }
+  } by {
+    paths_stay_within(messages, pairs, broken, root, route.steps)
+    if messages.follow(root, route.steps) is some(end) {
+      unmarked_is_unbroken(messages, pairs, broken, end)
+    }
+  }
+}
+
+proof fn unmarked_is_unbroken(
+  messages: Comparison,
+  pairs: Set<Pair>,
+  broken: Set<Pair>,
+  pair: Pair,
+) {
+  require messages.holds_parts(pairs), messages.is_closed(pairs, broken)
+  require pairs.has(pair), not broken.has(pair)
+  claim not messages.is_broken(pair)
+
+  prove every route: Route {
+    every problem: Problem { not messages.leads_to(pair, route, problem) }
+  } by {
+    paths_stay_within(messages, pairs, broken, pair, route.steps)
+    if messages.follow(pair, route.steps) is some(end) {
+      agreeing_has_no_problem(messages, end, problem)
+    }
+  }
+}
