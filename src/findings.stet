@@ -3,8 +3,10 @@
 // Shared types can multiply the paths to a problem without bound, and a recursive type makes them
 // endless. So a path never passes through the same field twice, and only the shortest few to each
 // place are kept. The limit never hides a problem, and a finding says if it has more paths.
+part findings_proofs
+
 import graph
-import ./comparison { Comparison }
+import ./comparison { Comparison, Route }
 import ./judge { Pair, Problem, Side, Step }
 
 pub type MaxPaths = Int where it >= 1
@@ -12,8 +14,52 @@ pub type MaxPaths = Int where it >= 1
 // Each path leads from the top of the message to the value that has the problem.
 pub data Finding { side: Side, problem: Problem, paths: List<List<Step>>, has_more_paths: Bool }
 
-// One side's broken pairs, and the steps between them.
-pub type Breakage { side: Side, places: Map<Pair, Place>, links: List<Link> }
+// Whether the finding has paths, and they all lead from `root` to `place`, which has its problem.
+pub spec fn Finding.is_about(self, messages: Comparison, root: Pair, place: Pair) -> Bool {
+  @side == messages.side
+    and messages.has_problem(place, @problem)
+    and @paths.size > 0
+    and every path in @paths { messages.follow(root, path) == place }
+}
+
+pub spec fn Finding.is_true(self, messages: Comparison, root: Pair) -> Bool {
+  any place: Pair { @is_about(messages, root, place) }
+}
+
+// Whether this is the finding for a problem at the end of `route`. It has to list that path, or say
+// that there are more.
+pub spec fn Finding.covers(
+  self,
+  messages: Comparison,
+  root: Pair,
+  route: Route,
+  problem: Problem,
+) -> Bool {
+  @problem == problem
+    and messages.follow(root, route.steps) is some(place)
+    and @is_about(messages, root, place)
+    and (@has_more_paths or any path in @paths { path == route.steps })
+}
+
+// Whether no problem in the message is left out, at any depth.
+pub spec fn are_complete(found: [Finding], messages: Comparison, root: Pair) -> Bool {
+  every route: Route {
+    every problem: Problem {
+      if messages.leads_to(root, route, problem) {
+        any finding in found { finding.covers(messages, root, route, problem) }
+      }
+    }
+  }
+}
+
+// One side's broken pairs, and the steps between them. `places` is in the order of `broken`.
+pub type Breakage {
+  pub readonly comparison: Comparison,
+  pub readonly broken: Set<Pair>,
+  places: List<Place>,
+  links: List<Link>,
+}
+  claim @places.size == @broken.size and are_places_of(@comparison, @broken, @links, @places)
 
 // A position in `places` or `links`.
 type PlaceId = Size
@@ -26,40 +72,126 @@ type Link { step: Step, to: PlaceId }
 type Visit { place: PlaceId, arrival: Arrival? }
 type Arrival { previous_visit: Size, link: LinkId }
 
-pub fn Breakage.new(comparison: Comparison, broken: Set<Pair>) -> Breakage {
-  var places = Map<Pair, Place>(), links = List<Link>()
-  for pair in broken {
-    places[pair] = Place { problems: comparison.problems(pair), links: [] }
+pub fn Breakage.new(comparison: Comparison, take broken: Set<Pair>) -> Breakage {
+  claim identical(result.comparison, comparison) and identical(result.broken, old broken)
+
+  var places = List<Place>(), links = List<Link>()
+  for at, pair in broken.keys() {
+    invariant places.size == at and are_places_of(comparison, broken, links, places)
+
+    ids = add_links(comparison, broken, pair, edit links)
+    places.push(Place { problems: comparison.problems(pair), links: ids })
   }
 
-  for pair in broken {
-    for part in comparison.parts(pair) {
-      to = places.position(part.pair) else continue
-      places[pair].links.push(links.size)
-      links.push(Link { step: part.step, to })
+  Breakage { comparison, broken, places, links }
+}
+
+// Adds a link to each broken part of `pair`, and returns their ids.
+fn add_links(
+  comparison: Comparison,
+  broken: Set<Pair>,
+  pair: Pair,
+  edit links: List<Link>,
+) -> List<LinkId> {
+  claim (old links).is_prefix_of(links)
+  claim are_links_from(comparison, broken, links, pair, result)
+
+  var ids = List<LinkId>()
+  parts = comparison.parts(pair)
+  for at, part in parts {
+    invariant (old links).is_prefix_of(links)
+    invariant every id in ids { is_link_from(comparison, broken, links, pair, id) }
+    invariant every done in parts[..at] {
+      if broken.has(done.pair) { has_step(links, ids, done.step) }
     }
+
+    to = broken.position(part.pair) else continue
+    ids.push(links.size)
+    links.push(Link { step: part.step, to })
   }
 
-  Breakage { side: comparison.side, places, links }
+  ids
 }
 
 // Returns the findings in the message whose top is `root`, shallowest first.
 pub fn Breakage.findings(self, root: Pair, max_paths: MaxPaths) -> List<Finding> {
-  start = @places.position(root) else return []
-  search = @search(start, max_paths)
-  has_more_paths = graph.reachable(search.turned_away.keys(), id => {
-    @places.value_at(id).links.map(link => @links[link].to)
-  })
+  claim every finding in result { finding.is_true(@comparison, root) }
+  claim if @broken.has(root) and @comparison.is_covered(root, @broken) {
+    are_complete(result, @comparison, root)
+  }
 
+  start = @broken.position(root) else return []
+  search = @search(start, max_paths)
+  has_more_paths = @places_below(search.turned_away.keys())
+  prove @is_marked(search, has_more_paths)
   var findings = List<Finding>()
   for id, visits in search.visits_to {
-    for problem in @places.value_at(id).problems {
-      paths = visits.map(visit => search.links_to(visit).map(link => @links[link].step))
-      findings.push(Finding { side: @side, problem, paths, has_more_paths: has_more_paths.has(id) })
+    invariant every finding in findings { finding.is_true(@comparison, root) }
+    invariant every done, _ in search.visits_to {
+      _rest.has(done)
+        or (done < @places.size and every problem in @places[done].problems {
+          @is_reported(search, has_more_paths, done, problem, findings)
+        })
+    }
+
+    added = @places[id].problems.map(problem => Finding {
+      side: @comparison.side,
+      problem,
+      paths: visits.map(visit => @path_to(search, visit)),
+      has_more_paths: has_more_paths.has(id),
+    })
+
+    prove every finding in added { @is_finding_at(search, has_more_paths, id, finding) }
+    prove every finding in added { finding.is_true(@comparison, root) } by {
+      finding_is_true(self, search, start, has_more_paths, id, finding)
+    }
+
+    findings.append(added)
+  }
+
+  prove if @comparison.is_covered(root, @broken) { are_complete(findings, @comparison, root) } by {
+    prove every route: Route {
+      every problem: Problem {
+        if @comparison.leads_to(root, route, problem) {
+          any finding in findings { finding.covers(@comparison, root, route, problem) }
+        }
+      }
+    } by {
+      problem_is_reported(self, search, start, has_more_paths, root, findings, route, problem)
     }
   }
 
   findings
+}
+
+// Returns `starts` and all the places that they lead to.
+fn Breakage.places_below(self, starts: [PlaceId]) -> Set<PlaceId> {
+  proved require every id in starts { id < @places.size }
+  claim every id in starts { result.has(id) }
+  claim every id in result { @is_passed_on(id, result.keys()) }
+
+  below = graph.reachable(starts, id => @next_places(id))
+  prove every id in below { id < @places.size }
+  prove every id in below {
+    every next in @next_places(id) { below.has(next) }
+  }
+
+  prove every id in below { @is_passed_on(id, @next_places(id)) }
+  below
+}
+
+fn Breakage.next_places(self, id: PlaceId) -> List<PlaceId> {
+  require id < @places.size
+  claim never panics
+  claim @is_passed_on(id, result) and every next in result { next < @places.size }
+
+  @places[id].links.map(link => @links[link].to)
+}
+
+fn Breakage.path_to(self, search: Search, visit: Size) -> List<Step> {
+  claim result == @steps(search.route(visit))
+
+  search.links_to(visit).map(link => @links[link].step)
 }
 
 type Search {
@@ -68,13 +200,31 @@ type Search {
   // The places at which a path was cut off.
   turned_away: Set<PlaceId> = Set(),
 }
+  claim every at, visit in @visits {
+    @visits_to.get(visit.place) is some(listed)
+      and listed.has(at)
+      and (if visit.arrival is some(arrival) { arrival.previous_visit < at })
+  }
+  claim every id, listed in @visits_to {
+    listed.size > 0 and every at in listed { at < @visits.size and @visits[at].place == id }
+  }
 
 // This is a breadth-first search that may visit each place up to `max_paths` times.
 fn Breakage.search(self, start: PlaceId, max_paths: MaxPaths) -> Search {
+  proved require start < @places.size
+  claim @is_true_search(result, start) and @is_explored(result, result.visits.size)
+
   var search = Search {}, next = 0
   search.add(Visit { place: start, arrival: none })
   while next < search.visits.size {
-    for link in @places.value_at(search.visits[next].place).links {
+    invariant next >= 0 and @is_true_search(search, start) and @is_explored(search, next)
+
+    from = search.visits[next].place
+    for at, link in @places[from].links {
+      invariant next < search.visits.size and search.visits[next].place == from
+      invariant @is_true_search(search, start) and @is_explored(search, next)
+      invariant every done in @places[from].links[..at] { @is_tried(search, next, done) }
+
       place = @links[link].to
       if search.visits_to.get(place) is some(earlier)
           and (earlier.size >= max_paths or search.has_followed(next, link)) {
@@ -91,6 +241,10 @@ fn Breakage.search(self, start: PlaceId, max_paths: MaxPaths) -> Search {
 }
 
 fn Search.add(edit self, visit: Visit) {
+  proved require if visit.arrival is some(arrival) { arrival.previous_visit < @visits.size }
+  claim @visits == old @visits + [visit] and identical(@turned_away, old @turned_away)
+  claim every id, _ in old @visits_to { @visits_to.has(id) }
+
   @visits_to.get_or_insert(visit.place, []).push(@visits.size)
   @visits.push(visit)
 }
@@ -98,8 +252,12 @@ fn Search.add(edit self, visit: Visit) {
 fn Search.has_followed(self, visit: Size, link: LinkId) -> Bool { @links_to(visit).has(link) }
 
 fn Search.links_to(self, visit: Size) -> List<LinkId> {
+  claim result == @route(visit)
+
   var links = List<LinkId>(), at = visit
   while @visits[at].arrival is some(arrival) {
+    invariant @route(at) + links.reversed() == @route(visit)
+
     links.push(arrival.link)
     at = arrival.previous_visit
   }

@@ -83,11 +83,13 @@ fn check_side(
   breakage = Breakage(messages, broken)
   var found = Map<Text, List<Finding>>()
   for name, root in roots {
-    invariant every done, top in roots { _rest.has(done) or found.has(done) or not broken.has(top) }
+    invariant every done, top in roots {
+      _rest.has(done) or found.has(done) or not breakage.broken.has(top)
+    }
 
-    invariant found.is_empty() or any _, top in roots { broken.has(top) }
+    invariant found.is_empty() or any _, top in roots { breakage.broken.has(top) }
 
-    if broken.has(root) { found[name] = breakage.findings(root, max_paths) }
+    if breakage.broken.has(root) { found[name] = breakage.findings(root, max_paths) }
   }
 
   found
