@@ -1,11 +1,35 @@
 // Decides which operations a release would break.
-import ./comparison { Comparison }
-import ./description { Description }
+part verdict_proofs
+
+import ./comparison { Comparison, Route }
+import ./description { Description, Operation }
 import ./findings { Breakage, Finding, MaxPaths }
-import ./judge { Pair, Side }
+import ./judge { Pair, Problem, Side }
 import ./meaning { Twins, is_same_service, keeps_working }
 
 pub type Damage = removed | changed(List<Finding>)
+
+// Whether an operation is called removed just if it was. Otherwise it has to have findings, which
+// are all true, and leave out nothing in its request or its response.
+spec fn Damage.is_right(self, published: Description, proposed: Description, name: Text) -> Bool {
+  before = published.operations.get(name) else return false
+  after = proposed.operations.get(name) else return self is :removed
+  :changed(found) = self else return false
+  found.size > 0
+    and (every finding in found {
+      finding.is_true(
+        Comparison(finding.side, published, proposed),
+        comparison.root(finding.side, before, after),
+      )
+    })
+    and every side: Side {
+      findings.are_complete(
+        found,
+        Comparison(side, published, proposed),
+        comparison.root(side, before, after),
+      )
+    }
+}
 
 // Returns the damage to each published operation that's affected, by name.
 pub fn check(
@@ -21,14 +45,38 @@ pub fn check(
     result.has(name) or keeps_working(published, proposed, name)
   }
 
+  claim every name, damage in result { damage.is_right(published, proposed, name) }
+
   requests = check_side(:request, published, proposed, max_paths)
   responses = check_side(:response, published, proposed, max_paths)
+  prove every name, _ in published.operations {
+    if proposed.operations.has(name) and not requests.has(name) and not responses.has(name) {
+      keeps_working(published, proposed, name)
+    }
+  } by {
+    safe_sides_keep_working(published, proposed, name)
+  }
+
   var affected = Map<Text, Damage>()
   for name, _ in published.operations {
+    invariant every done, _ in published.operations {
+      _rest.has(done) or affected.has(done) or keeps_working(published, proposed, done)
+    }
+
+    invariant every done, damage in affected { damage.is_right(published, proposed, done) }
+
     if not proposed.operations.has(name) {
       affected[name] = :removed
     } else if requests.has(name) or responses.has(name) {
-      affected[name] = :changed((requests.get(name) else []) + (responses.get(name) else []))
+      found = (requests.get(name) else []) + (responses.get(name) else [])
+      proof sides_add_up(
+        published,
+        proposed,
+        name,
+        requests.get(name) else [],
+        responses.get(name) else [],
+      )
+      affected[name] = :changed(found)
     }
   }
 
@@ -49,6 +97,17 @@ fn check_side(
   claim every name, operation in published.operations {
     if proposed.operations.get(name) is some(revised) and not result.has(name) {
       Comparison(side, published, proposed).is_safe(comparison.root(side, operation, revised))
+    }
+  }
+
+  claim every _, found in result { found.size > 0 }
+  claim every name, operation in published.operations {
+    if proposed.operations.get(name) is some(revised) {
+      are_right(
+        result.get(name) else [],
+        Comparison(side, published, proposed),
+        comparison.root(side, operation, revised),
+      )
     }
   }
 
@@ -80,6 +139,11 @@ fn check_side(
     }
   }
 
+  prove every _, root in roots { messages.is_covered(root, broken) }
+  prove every _, root in roots { broken.has(root) or are_right([], messages, root) } by {
+    unbroken_needs_no_findings(messages, root, broken)
+  }
+
   breakage = Breakage(messages, broken)
   var found = Map<Text, List<Finding>>()
   for name, root in roots {
@@ -89,7 +153,15 @@ fn check_side(
 
     invariant found.is_empty() or any _, top in roots { breakage.broken.has(top) }
 
-    if breakage.broken.has(root) { found[name] = breakage.findings(root, max_paths) }
+    invariant every done, listed in found {
+      roots.get(done) is some(top) and listed.size > 0 and are_right(listed, messages, top)
+    }
+
+    if breakage.broken.has(root) {
+      listed = breakage.findings(root, max_paths)
+      prove messages.is_broken(root) and are_right(listed, messages, root)
+      found[name] = listed
+    }
   }
 
   found

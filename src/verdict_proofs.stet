@@ -1,0 +1,62 @@
+// Why an operation's findings are right, given that each side's are.
+part of verdict
+
+spec fn are_right(found: [Finding], messages: Comparison, root: Pair) -> Bool {
+  (every finding in found { finding.is_true(messages, root) })
+    and findings.are_complete(found, messages, root)
+}
+
+proof fn unbroken_needs_no_findings(messages: Comparison, root: Pair, broken: Set<Pair>) {
+  require messages.is_covered(root, broken), not broken.has(root)
+  claim are_right([], messages, root)
+
+  prove messages.follow(root, Route { steps: [] }.steps) == root
+}
+
+proof fn sides_add_up(
+  published: Description,
+  proposed: Description,
+  name: Text,
+  requests: [Finding],
+  responses: [Finding],
+) {
+  require published.operations.get(name) is some(before)
+    and proposed.operations.get(name) is some(after)
+    and are_right(
+      requests,
+      Comparison(:request, published, proposed),
+      comparison.root(:request, before, after),
+    )
+    and are_right(
+      responses,
+      Comparison(:response, published, proposed),
+      comparison.root(:response, before, after),
+    )
+  claim published.operations.get(name) is some(before)
+    and proposed.operations.get(name) is some(after)
+    and (every finding in requests + responses {
+      finding.is_true(
+        Comparison(finding.side, published, proposed),
+        comparison.root(finding.side, before, after),
+      )
+    })
+    and every side: Side {
+      findings.are_complete(
+        requests + responses,
+        Comparison(side, published, proposed),
+        comparison.root(side, before, after),
+      )
+    }
+
+  prove every finding in requests { finding.side is :request }
+  prove every finding in responses { finding.side is :response }
+}
+
+proof fn safe_sides_keep_working(published: Description, proposed: Description, name: Text) {
+  require published.operations.get(name) is some(before)
+    and proposed.operations.get(name) is some(after)
+    and Comparison(:request, published, proposed).is_safe(comparison.root(:request, before, after))
+    and Comparison(:response, published, proposed)
+      .is_safe(comparison.root(:response, before, after))
+  claim keeps_working(published, proposed, name)
+}
