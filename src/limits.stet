@@ -3,6 +3,10 @@
 // Both ends are included. An end that's none has no limit.
 pub data Limits<T> { low: T? = none, high: T? = none }
 
+pub spec fn Limits.are_in_order<T: Ordered>(self) -> Bool {
+  if @low is some(low) and @high is some(high) { low <= high }
+}
+
 pub spec fn Limits.are_within<T: Ordered>(self, other: Limits<T>) -> Bool {
   (if other.low is some(limit) { @low is some(low) and limit <= low })
     and (if other.high is some(limit) { @high is some(high) and high <= limit })

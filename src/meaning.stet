@@ -68,6 +68,43 @@ pub spec fn is_length_in(length: Int, lengths: Limits<Int>) -> Bool {
     and (if lengths.high is some(high) { length <= high })
 }
 
+// Whether every shape makes sense, and allows at least one value of finite size.
+pub spec fn is_well_formed(shapes: [Shape]) -> Bool {
+  every id in 0..shapes.size {
+    is_sensible(shapes[id], shapes.size) and has_value(shapes, id)
+  }
+}
+
+pub spec fn has_value(shapes: [Shape], id: Int) -> Bool {
+  any value: Value { fits(value, shapes, id, :refused) }
+}
+
+// Whether a shape's limits make sense, and its parts are among the first `count` shapes.
+pub spec fn is_sensible(shape: Shape, count: Int) -> Bool {
+  match shape {
+    :nothing | :boolean => true
+    :integer(range) => range.are_in_order()
+      and (if range.low is some(low) { low.value().is_whole() })
+      and (if range.high is some(high) { high.value().is_whole() })
+    :number(range) => range.are_in_order()
+    :text(lengths) => are_lengths(lengths)
+    :list(lengths, item) => are_lengths(lengths) and item < count
+    :record(fields) => every _, field in fields { field.shape < count }
+    :choice(cases) => every _, case in cases { case < count }
+  }
+}
+
+pub spec fn are_lengths(lengths: Limits<Int>) -> Bool {
+  lengths.low is some(low) and low >= 0 and lengths.are_in_order()
+}
+
+pub spec fn copies(value: Value, count: Int) -> [Value] {
+  claim result.size == max(count, 0) and every item in result { item == value }
+  decreases count
+
+  if count <= 0 { [] } else { copies(value, count - 1) + [value] }
+}
+
 // Whether the proposed service accepts every request that an old client may send to an operation,
 // and that client can read every response that it may get back.
 pub spec fn keeps_working(published: Description, proposed: Description, name: Text) -> Bool {

@@ -1,11 +1,12 @@
 // Decides which operations a release would break.
 part verdict_proofs
 
+import ./alarms
 import ./comparison { Comparison, Route }
 import ./description { Description, Operation }
 import ./findings { Breakage, Finding, MaxPaths }
 import ./judge { Pair, Problem, Side }
-import ./meaning { Twins, is_same_service, keeps_working }
+import ./meaning { Twins, is_same_service, is_well_formed, keeps_working }
 
 pub type Damage = removed | changed(List<Finding>)
 
@@ -31,6 +32,23 @@ spec fn Damage.is_right(self, published: Description, proposed: Description, nam
     }
 }
 
+// Whether the operation really stops working, and some message goes wrong at each path that's
+// listed.
+spec fn Damage.is_real(self, published: Description, proposed: Description, name: Text) -> Bool {
+  not keeps_working(published, proposed, name)
+    and if self is :changed(found) {
+      published.operations.get(name) is some(before)
+        and proposed.operations.get(name) is some(after)
+        and every finding in found {
+          alarms.is_real(
+            finding,
+            Comparison(finding.side, published, proposed),
+            comparison.root(finding.side, before, after),
+          )
+        }
+    }
+}
+
 // Returns the damage to each published operation that's affected, by name.
 pub fn check(
   published: Description,
@@ -46,6 +64,9 @@ pub fn check(
   }
 
   claim every name, damage in result { damage.is_right(published, proposed, name) }
+  claim if is_well_formed(published.shapes) and is_well_formed(proposed.shapes) {
+    every name, damage in result { damage.is_real(published, proposed, name) }
+  }
 
   requests = check_side(:request, published, proposed, max_paths)
   responses = check_side(:response, published, proposed, max_paths)
@@ -77,6 +98,14 @@ pub fn check(
         responses.get(name) else [],
       )
       affected[name] = :changed(found)
+    }
+  }
+
+  prove if is_well_formed(published.shapes) and is_well_formed(proposed.shapes) {
+    every name, damage in affected { damage.is_real(published, proposed, name) }
+  } by {
+    prove every name, damage in affected { damage.is_real(published, proposed, name) } by {
+      right_damage_is_real(damage, published, proposed, name)
     }
   }
 

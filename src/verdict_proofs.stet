@@ -60,3 +60,42 @@ proof fn safe_sides_keep_working(published: Description, proposed: Description, 
       .is_safe(comparison.root(:response, before, after))
   claim keeps_working(published, proposed, name)
 }
+
+proof fn right_damage_is_real(
+  damage: Damage,
+  published: Description,
+  proposed: Description,
+  name: Text,
+) {
+  require is_well_formed(published.shapes), is_well_formed(proposed.shapes)
+  require damage.is_right(published, proposed, name)
+  claim damage.is_real(published, proposed, name)
+
+  if damage is :changed(found)
+      and published.operations.get(name) is some(before)
+      and proposed.operations.get(name) is some(after) {
+    prove every finding in found {
+      alarms.is_real(
+        finding,
+        Comparison(finding.side, published, proposed),
+        comparison.root(finding.side, before, after),
+      )
+    } by {
+      alarms.true_finding_is_real(
+        finding,
+        Comparison(finding.side, published, proposed),
+        comparison.root(finding.side, before, after),
+      )
+    }
+
+    side = found[0].side
+    prove found[0].paths.size > 0
+    prove alarms.can_go_wrong(
+      Comparison(side, published, proposed),
+      comparison.root(side, before, after),
+      found[0].paths[0],
+      found[0].problem,
+    )
+    prove not Comparison(side, published, proposed).is_safe(comparison.root(side, before, after))
+  }
+}

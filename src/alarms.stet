@@ -1,0 +1,119 @@
+// What it means for a finding not to be a false alarm: some message that the sender may send goes
+// wrong in just that way, at just that path. This is only for claims.
+part alarms_proofs
+
+import ./comparison { Comparison }
+import ./description { Shape }
+import ./findings { Finding }
+import ./fraction { Fraction }
+import ./judge { Kind, Pair, Problem, Step }
+import ./limits { Limits }
+import ./meaning { Entry, UnknownFields, Value, fits, is_in_range, is_length_in, is_well_formed }
+import ./number { Number }
+
+pub spec fn is_real(finding: Finding, messages: Comparison, root: Pair) -> Bool {
+  every path in finding.paths { can_go_wrong(messages, root, path, finding.problem) }
+}
+
+pub spec fn can_go_wrong(messages: Comparison, pair: Pair, path: [Step], problem: Problem) -> Bool {
+  any value: Value { is_example(value, messages, pair, path, problem) }
+}
+
+// Whether the sender may send `value`, and the reader can't read it, for the reason given.
+spec fn is_example(
+  value: Value,
+  messages: Comparison,
+  pair: Pair,
+  path: [Step],
+  problem: Problem,
+) -> Bool {
+  fits(value, messages.sender, pair.sent, :refused)
+    and not fits(value, messages.reader, pair.read, comparison.unknown_fields(messages.side))
+    and goes_wrong(value, messages.reader, pair.read, path, problem)
+}
+
+// Follows a path through a value, as its reader would, and looks for the problem at the end.
+spec fn goes_wrong(value: Value, shapes: [Shape], id: Int, path: [Step], problem: Problem) -> Bool {
+  decreases path.size
+
+  shape = shapes.get(id) else return false
+  step = path.first() else return shows(value, shape, problem)
+  match (step, value, shape) {
+    (:item, :list(items), :list(_, item_id)) => any item in items {
+      goes_wrong(item, shapes, item_id, path[1..], problem)
+    }
+    (:field(name), :record(entries), :record(fields)) => fields.get(name) is some(field)
+      and any entry in entries {
+        entry.name == name and goes_wrong(entry.value, shapes, field.shape, path[1..], problem)
+      }
+    (:case(name), :case(chosen, held), :choice(cases)) => chosen == name
+      and cases.get(name) is some(case)
+      and goes_wrong(held, shapes, case, path[1..], problem)
+    else => false
+  }
+}
+
+// Whether `value` is what the report warns of, and the reader's shape rules that out.
+spec fn shows(value: Value, shape: Shape, problem: Problem) -> Bool {
+  match (problem, value, shape) {
+    (:other_kind(sent, _), _, _) => is_of_kind(value, sent) and not takes_kind(shape, value)
+    (:fraction, :number(amount), :integer(_)) => not amount.is_whole()
+    (:too_low(excess), :number(amount), :integer(range) | :number(range)) =>
+      range.low == excess.reader_limit and amount.is_below(excess.reader_limit.value())
+    (:too_high(excess), :number(amount), :integer(range) | :number(range)) =>
+      range.high == excess.reader_limit and excess.reader_limit.value().is_below(amount)
+    (:too_short(kind, excess), _, :text(lengths) | :list(lengths, _)) => is_of_kind(value, kind)
+      and lengths.low == excess.reader_limit
+      and length_of(value) < excess.reader_limit
+    (:too_long(kind, excess), _, :text(lengths) | :list(lengths, _)) => is_of_kind(value, kind)
+      and lengths.high == excess.reader_limit
+      and length_of(value) > excess.reader_limit
+    (:absent_field(name) | :optional_field(name), :record(entries), :record(fields)) => fields.get(
+      name
+    ) is some(field)
+      and not field.is_optional
+      and every entry in entries { entry.name != name }
+    (:unknown_field(name), :record(entries), :record(fields)) => not fields.has(name)
+      and any entry in entries { entry.name == name }
+    (:unknown_case(name), :case(chosen, _), :choice(cases)) =>
+      chosen == name and not cases.has(name)
+    else => false
+  }
+}
+
+spec fn is_of_kind(value: Value, kind: Kind) -> Bool {
+  (value, kind) is (:nothing, :nothing)
+    | (:boolean(_), :boolean)
+    | (:number(_), :integer | :number)
+    | (:text(_), :text)
+    | (:list(_), :list)
+    | (:record(_), :record)
+    | (:case(_, _), :choice)
+}
+
+spec fn takes_kind(shape: Shape, value: Value) -> Bool {
+  (value, shape) is (:nothing, :nothing)
+    | (:boolean(_), :boolean)
+    | (:number(_), :integer(_) | :number(_))
+    | (:text(_), :text(_))
+    | (:list(_), :list(_, _))
+    | (:record(_), :record(_))
+    | (:case(_, _), :choice(_))
+}
+
+spec fn length_of(value: Value) -> Int {
+  match value {
+    :text(length) => length
+    :list(items) => items.size
+    else => 0
+  }
+}
+
+pub proof fn true_finding_is_real(finding: Finding, messages: Comparison, root: Pair) {
+  require is_well_formed(messages.sender), finding.is_true(messages, root)
+  claim is_real(finding, messages, root)
+
+  prove every path in finding.paths { can_go_wrong(messages, root, path, finding.problem) } by {
+    path_has_example(messages, root, path, finding.problem)
+  }
+}
