@@ -47,20 +47,12 @@ proof fn fraction_lies_between(whole: Fraction, next: Fraction, range: Limits<Nu
   prove is_in_range(between, range) and not between.is_whole()
 }
 
-proof fn ends_are_in_range(range: Limits<Number>) {
-  require range.are_in_order()
-  claim if range.low is some(low) { is_in_range(low.value(), range) }
-  claim if range.high is some(high) { is_in_range(high.value(), range) }
-
-  if range.low is some(low) and range.high is some(high) { number.order_is_numeric(high, low) }
-}
-
 proof fn range_has_fraction(range: Limits<Number>) {
   require range.are_in_order()
   require not (range.low is some(only) and range.high == only and only.is_whole())
   claim any amount: Fraction { is_in_range(amount, range) and not amount.is_whole() }
 
-  ends_are_in_range(range)
+  meaning.ends_are_in_range(range)
   match (range.low, range.high) {
     (some(low), some(high)) => if low.is_whole() {
       number.order_is_numeric(low, high)
@@ -88,7 +80,7 @@ proof fn number_has_example(
 
   prove meaning.is_sensible(messages.sender[pair.sent], messages.sender.size)
 
-  ends_are_in_range(from)
+  meaning.ends_are_in_range(from)
   match problem {
     :too_low(excess) => if from.low is some(low) {
       number.order_is_numeric(low, excess.reader_limit)

@@ -62,6 +62,14 @@ pub spec fn is_in_range(amount: Fraction, range: Limits<Number>) -> Bool {
     and (if range.high is some(high) { not high.value().is_below(amount) })
 }
 
+pub proof fn ends_are_in_range(range: Limits<Number>) {
+  require range.are_in_order()
+  claim if range.low is some(low) { is_in_range(low.value(), range) }
+  claim if range.high is some(high) { is_in_range(high.value(), range) }
+
+  if range.low is some(low) and range.high is some(high) { number.order_is_numeric(high, low) }
+}
+
 pub spec fn is_length_in(length: Int, lengths: Limits<Int>) -> Bool {
   length >= 0
     and (if lengths.low is some(low) { low <= length })

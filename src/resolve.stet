@@ -1,34 +1,50 @@
 // Turns the text of a description into a Description, by replacing type names with shapes. It
 // refuses one that no service could really have.
+part resolve_proofs
+
 import scan
 import ./description { Description, Field, Operation, Shape, ShapeId }
+import ./fraction { Fraction }
+import ./meaning { Entry, Value, fits, has_value }
 import ./syntax { Definition, Name, Type }
 
 type Resolver { source: scan.Scanner, ids: Map<Text, ShapeId> = Map(), shapes: List<Shape> = [] }
 
 // Fails with a scan.ParseError, or with TooDeep.
 pub fn read(text: Str) -> Description {
+  claim if succeeds {
+    meaning.is_well_formed(result.shapes) and not result.operations.is_empty()
+  }
+
   document = syntax.parse(text)
   var resolver = Resolver { source: scan.new(text) }
   resolver.define(document.definitions)
-  resolver.reject_endless(document.definitions)
-
-  // An empty file is far likelier to be an accident than a service, and would pass any release.
-  if document.operations.is_empty() { fail resolver.source.error("there are no operations") }
   var operations = Map<Text, Operation>()
   for operation in document.operations {
+    invariant resolver.is_sound()
+
     request = resolver.id_of(operation.request)
     response = resolver.id_of(operation.response)
     operations[operation.name.text] = Operation { request, response }
   }
 
+  resolver.reject_endless(document.definitions)
+
+  // An empty file is far likelier to be an accident than a service, and would pass any release.
+  if operations.is_empty() { fail resolver.source.error("there are no operations") }
   Description { operations, shapes: take resolver.shapes }
 }
 
 // Every name gets its id before any shape is built, so that types can refer to later ones.
 fn Resolver.define(edit self, definitions: [Definition]) {
+  proved require @is_sound(),
+    every definition in definitions { syntax.is_sensible(definition.body) }
+  claim if succeeds { @is_sound() }
+
   var aliases = Map<Text, Name>()
   for definition in definitions {
+    invariant @is_sound()
+
     if definition.body is :named(target) {
       aliases[definition.name.text] = target
     } else {
@@ -40,6 +56,8 @@ fn Resolver.define(edit self, definitions: [Definition]) {
   for _, target in aliases { @follow_alias(target, aliases) }
   for name, target in aliases { @ids[name] = @look_up(target) }
   for definition in definitions {
+    invariant @is_sound()
+
     if definition.body is :named(_) { continue }
     shape = @shape_of(definition.body)
     @shapes[@ids[definition.name.text]] = shape
@@ -48,6 +66,9 @@ fn Resolver.define(edit self, definitions: [Definition]) {
 
 // Gives an id to each alias on the way from `start` to a real type.
 fn Resolver.follow_alias(edit self, start: Name, aliases: Map<Text, Name>) {
+  proved require @is_sound()
+  claim if succeeds { @is_sound() }
+
   var name = start, passed = Set<Text>()
   while not @ids.has(name.text) {
     target = aliases.get(name.text) else break
@@ -68,6 +89,11 @@ fn Resolver.error(self, name: Name, complaint: Str) -> scan.ParseError {
 }
 
 fn Resolver.id_of(edit self, written: Type) -> ShapeId {
+  proved require @is_sound(), syntax.is_sensible(written)
+  claim if succeeds {
+    @is_sound() and old @shapes.size <= @shapes.size and result < @shapes.size
+  }
+
   if written is :named(name) { return @look_up(name) }
   shape = @shape_of(written)
   @shapes.push(shape)
@@ -76,6 +102,11 @@ fn Resolver.id_of(edit self, written: Type) -> ShapeId {
 
 // Members are kept in order of name, so the order that they were written in can't affect a report.
 fn Resolver.shape_of(edit self, written: Type) -> Shape {
+  proved require @is_sound(), syntax.is_sensible(written)
+  claim if succeeds {
+    @is_sound() and old @shapes.size <= @shapes.size and meaning.is_sensible(result, @shapes.size)
+  }
+
   match written {
     :named(_) => panic("a name shares the shape that it refers to")
     :simple(shape) => shape
@@ -83,6 +114,9 @@ fn Resolver.shape_of(edit self, written: Type) -> Shape {
     :record(members) => {
       var fields = Map<Text, Field>()
       for member in members.sorted_by(each => each.name.text[..]) {
+        invariant @is_sound() and old @shapes.size <= @shapes.size
+        invariant every _, field in fields { field.shape < @shapes.size }
+
         fields[member.name.text] = Field {
           shape: @id_of(member.holds),
           is_optional: member.is_optional,
@@ -94,6 +128,9 @@ fn Resolver.shape_of(edit self, written: Type) -> Shape {
     :choice(members) => {
       var cases = Map<Text, ShapeId>()
       for member in members.sorted_by(each => each.name.text[..]) {
+        invariant @is_sound() and old @shapes.size <= @shapes.size
+        invariant every _, case in cases { case < @shapes.size }
+
         cases[member.name.text] = @id_of(member.holds)
       }
 
@@ -105,6 +142,9 @@ fn Resolver.shape_of(edit self, written: Type) -> Shape {
 // No message can hold a type such as `type A = { next: A }`, so findings in it would be false
 // alarms.
 fn Resolver.reject_endless(self, definitions: [Definition]) {
+  proved require are_sensible(@shapes)
+  claim if succeeds { meaning.is_well_formed(@shapes) }
+
   can_end = find_finite(@shapes)
   var id = can_end.find(false) else return
 
@@ -122,8 +162,14 @@ fn Resolver.reject_endless(self, definitions: [Definition]) {
   fail @error(culprit.name, "always contains itself, so no message can hold one")
 }
 
-// Returns a flag for each shape, which is set if it has a value of finite size.
+// Returns a flag for each shape, which is set if it has a value of finite size. The counts
+// say when to look at a shape, and `can_be_built` decides.
 fn find_finite(shapes: [Shape]) -> List<Bool> {
+  proved require are_sensible(shapes)
+  claim result.size == shapes.size and every id, is_set in result {
+    if is_set { has_value(shapes, id) }
+  }
+
   var users = List.filled(shapes.size, List<ShapeId>()), parts_needed = List<Int>()
   var ready = List<ShapeId>()
   for id, shape in shapes {
@@ -133,14 +179,33 @@ fn find_finite(shapes: [Shape]) -> List<Bool> {
     if parts.is_empty() { ready.push(id) }
   }
 
+  var can_end = List.filled(shapes.size, false)
   while ready.pop() is some(id) {
+    invariant can_end.size == shapes.size
+    invariant every done, is_set in can_end {
+      if is_set { has_value(shapes, done) }
+    }
+
+    if not can_be_built(shapes[id], can_end) { continue }
+    prove has_values_for_parts(shapes, shapes[id])
+    proof value_is_built(shapes, id)
+    can_end[id] = true
     for user in users[id] {
       parts_needed[user] -= 1
       if parts_needed[user] == 0 { ready.push(user) }
     }
   }
 
-  parts_needed.map(count => count <= 0)
+  can_end
+}
+
+fn can_be_built(shape: Shape, can_end: [Bool]) -> Bool {
+  match shape {
+    :nothing | :boolean | :integer(_) | :number(_) | :text(_) => true
+    :list(length, item) => length.low == 0 or can_end[item]
+    :record(fields) => fields.all((_, field) => field.is_optional or can_end[field.shape])
+    :choice(cases) => cases.any((_, case) => can_end[case])
+  }
 }
 
 // A value has to hold all of these, except that a choice holds just one.

@@ -2,6 +2,7 @@
 import scan { Scanner }
 import ./description { Shape }
 import ./limits { Limits }
+import ./meaning
 import ./number { Number }
 
 // `at` is the name's byte offset in the text, for errors.
@@ -20,6 +21,23 @@ pub data Definition { name: Name, body: Type }
 pub data Operation { name: Name, request: Type, response: Type }
 pub data Document { definitions: List<Definition> = [], operations: List<Operation> = [] }
 
+// Whether all the limits in a type make sense.
+pub spec fn is_sensible(written: Type) -> Bool {
+  match written {
+    :named(_) => true
+    :simple(shape) => meaning.is_sensible(shape, 0)
+    :list(length, item) => meaning.are_lengths(length) and is_sensible(item)
+    :record(members) | :choice(members) => every member in members { is_sensible(member.holds) }
+  }
+}
+
+pub spec fn Document.is_sensible(self) -> Bool {
+  (every definition in @definitions { is_sensible(definition.body) })
+    and every operation in @operations {
+      is_sensible(operation.request) and is_sensible(operation.response)
+    }
+}
+
 const word_bytes = ascii_set_where(c => c is 'a'..='z' | 'A'..='Z' | '0'..='9' | '_' | '-')
 
 const reserved: List<Text> = [
@@ -32,10 +50,14 @@ pub fn is_word(name: Str) -> Bool {
 }
 
 pub fn parse(text: Str) -> Document {
+  claim if succeeds { result.is_sensible() }
+
   var input = scan.new(text, scan.Comments { line: "#" }), document = Document {}
   reject_lone_returns(input, text)
   _ = input.eat("\u{feff}")
   while input.skip_to_token() is not none {
+    invariant document.is_sensible()
+
     if input.eat_keyword("type", word_bytes) {
       document.definitions.push(parse_definition(edit input))
     } else if input.eat_keyword("operation", word_bytes) {
@@ -63,6 +85,8 @@ fn reject_lone_returns(input: Scanner, text: Str) {
 }
 
 fn parse_definition(edit input: Scanner) -> Definition {
+  claim if succeeds { is_sensible(result.body) }
+
   name = parse_word(edit input, "a type's name")
   if reserved.has(name.text) {
     fail input.error_at(name.at, "`{name.text}` is a reserved word")
@@ -74,6 +98,8 @@ fn parse_definition(edit input: Scanner) -> Definition {
 
 // An operation's body is written as a record with two fields.
 fn parse_operation(edit input: Scanner) -> Operation {
+  claim if succeeds { is_sensible(result.request) and is_sensible(result.response) }
+
   name = parse_name(edit input, "an operation's name")
   parts = parse_members(edit input, :field)
   if parts.first_where(part => part.is_optional or part.name.text is not "request" | "response")
@@ -95,6 +121,7 @@ fn parse_operation(edit input: Scanner) -> Operation {
 
 fn parse_type(edit input: Scanner) -> Type {
   max_depth 1000  // This only protects the stack. Named types can nest to any depth.
+  claim if succeeds { is_sensible(result) }
 
   if input.skip_to_token() == '{' { return :record(parse_members(edit input, :field)) }
   word = parse_word(edit input, "a type")
@@ -124,9 +151,15 @@ fn parse_type(edit input: Scanner) -> Type {
 type MemberKind = field | case
 
 fn parse_members(edit input: Scanner, kind: MemberKind) -> List<Member> {
+  claim if succeeds {
+    every member in result { is_sensible(member.holds) }
+  }
+
   input.expect_token("\{")
   var members = List<Member>()
   while not input.eat_token("}") {
+    invariant every member in members { is_sensible(member.holds) }
+
     name = parse_name(edit input, "a {kind.name}'s name or `}`")
     is_optional = kind is :field and input.eat_token("?")
     if input.eat_token(":") {
@@ -170,6 +203,8 @@ fn parse_name(edit input: Scanner, expected: Str) -> Name {
 
 // No length is below 0, so `text` and `text(0..)` get the same limits.
 fn parse_length(edit input: Scanner) -> Limits<Int> {
+  claim if succeeds { meaning.are_lengths(result) }
+
   written = parse_limits(edit input, "a length from 0 to {Int.max_value()}", text => {
     length = try text.to_int()
     if length >= 0 { length } else { none }
