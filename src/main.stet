@@ -6,6 +6,7 @@ import io
 import scan
 import ./description { Description }
 import ./findings { MaxPaths }
+import ./meaning
 import ./report
 import ./resolve
 import ./verdict
@@ -29,6 +30,10 @@ const trouble: u8 = 2
 type Trouble { message: Text }
 
 fn load(file: cli.File) -> Description {
+  claim if succeeds {
+    meaning.is_well_formed(result.shapes) and resolve.read returned _
+  }
+
   text = io.read_text(file.path()) catch e { fail Trouble { message: "{e.unquoted()}" } }
   resolve.read(text) catch e {
     fail Trouble {
@@ -42,9 +47,24 @@ fn load(file: cli.File) -> Description {
 }
 
 fn run(options: Options) -> u8 {
+  // There's no verdict without both descriptions, and it's 0 just if every operation keeps working.
+  claim if succeeds {
+    any load(first) returned published {
+      any load(second) returned proposed {
+        first == options.published
+          and second == options.proposed
+          and result == if meaning.breaks_nothing(published, proposed) { 0 } else { 1 }
+      }
+    }
+  }
+
   published = load(options.published)
   proposed = load(options.proposed)
   affected = verdict.check(published, proposed, options.max_paths)
+  prove if not affected.is_empty() {
+    not meaning.keeps_working(published, proposed, affected.keys()[0])
+  }
+
   io.write_stdout(report.text(affected, published.operations.size)) catch e {
     fail Trouble { message: "the report is incomplete: {e.unquoted()}" }
   }
@@ -53,6 +73,9 @@ fn run(options: Options) -> u8 {
 }
 
 fn main() -> u8 {
+  claim every run(_) returned code { result == code }
+  claim if run failed _ { result == 2 }
+
   options = cli.read<Options>("breakcheck") catch e { return cli.report(e) }
   run(options) catch e {
     io.print_error("breakcheck: {e.message}")

@@ -130,6 +130,10 @@ pub spec fn keeps_working(published: Description, proposed: Description, name: T
     }
 }
 
+pub spec fn breaks_nothing(published: Description, proposed: Description) -> Bool {
+  every name, _ in published.operations { keeps_working(published, proposed, name) }
+}
+
 // A published shape and a proposed one.
 pub data Twins { before: Size, after: Size }
 

@@ -12,7 +12,12 @@ pub type Damage = removed | changed(List<Finding>)
 
 // Whether an operation is called removed just if it was. Otherwise it has to have findings, which
 // are all true, and leave out nothing in its request or its response.
-spec fn Damage.is_right(self, published: Description, proposed: Description, name: Text) -> Bool {
+pub spec fn Damage.is_right(
+  self,
+  published: Description,
+  proposed: Description,
+  name: Text,
+) -> Bool {
   before = published.operations.get(name) else return false
   after = proposed.operations.get(name) else return self is :removed
   :changed(found) = self else return false
@@ -34,7 +39,12 @@ spec fn Damage.is_right(self, published: Description, proposed: Description, nam
 
 // Whether the operation really stops working, and some message goes wrong at each path that's
 // listed.
-spec fn Damage.is_real(self, published: Description, proposed: Description, name: Text) -> Bool {
+pub spec fn Damage.is_real(
+  self,
+  published: Description,
+  proposed: Description,
+  name: Text,
+) -> Bool {
   not keeps_working(published, proposed, name)
     and if self is :changed(found) {
       published.operations.get(name) is some(before)
