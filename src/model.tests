@@ -472,3 +472,50 @@ test "a limit on paths hides no finding, and owns up to the paths that it leaves
     })
   }
 }
+
+// Returns the lines that a finding should have in a report, with * for each line of explanation.
+fn outline(finding: Finding) -> List<Text> {
+  field: Text = match finding.problem {
+    :absent_field(name) | :optional_field(name) | :unknown_field(name) => ".{name}"
+    else => ""
+  }
+
+  var lines = finding.paths.map(path => {
+    steps = path.map(step => match step {
+      :field(name) => ".{name}"
+      :case(name) => "<{name}>"
+      :item => "[]"
+    })
+
+    "  {finding.side.name}{steps.join("")}{field}"
+  })
+
+  if finding.has_more_paths {
+    lines.push("  ... and more paths, through shared or recursive types")
+  }
+
+  lines + ["*", "*"]
+}
+
+// The proofs stop at the findings, so this checks that none is lost on its way to the reader.
+test "the report has every affected operation, with each finding and each of its paths" (
+  seed: u64,
+) {
+  var rng = random.new(seed), expected = List<Text>()
+  (published, proposed) = random_release(edit rng)
+  affected = damage(written(edit rng, published), written(edit rng, proposed))
+  for name, harm in affected {
+    :changed(found) = harm else panic("nothing is removed")
+    expected += ["operation {name}"] + found.flat_map(outline) + [""]
+  }
+
+  summary = if affected.is_empty() {
+    "No breaking changes in"
+  } else {
+    "Breaking changes in {affected.size} of"
+  }
+
+  expected.push("{summary} 3 operations.")
+  lines = report.text(affected, type_count).lines().map(line => copy line)
+  expect lines.map(line => if line.starts_with("    ") { "*" } else { copy line }) == expected
+}
