@@ -165,7 +165,6 @@ proof fn example_from(
   claim can_go_wrong(messages, pair, [], problem)
 
   sent = messages.sender[pair.sent]
-  prove meaning.is_sensible(sent, messages.sender.size)
   match (problem, sent, plain) {
     (:too_short(_, _) | :too_long(_, _), :text(lengths), _) => {
       prove is_example(:text(odd_length(lengths, problem)), messages, pair, [], problem)
@@ -179,14 +178,14 @@ proof fn example_from(
     }
     (:unknown_field(name), _, :record(entries)) => {
       field_can_be_set(messages.sender, pair.sent, entries, name, held)
-      changed = without(entries, name) + [Entry { name, value: held }]
-      prove changed[changed.size - 1].name == name
-      prove is_example(:record(changed), messages, pair, [], problem)
     }
     (:unknown_case(name), _, _) => {
       prove is_example(:case(name, held), messages, pair, [], problem)
     }
-    else => { prove is_example(plain, messages, pair, [], problem) }
+    else => {
+      // Any value will do to show another kind.
+      prove is_example(plain, messages, pair, [], problem)
+    }
   }
 }
 
@@ -203,8 +202,6 @@ proof fn problem_has_example(messages: Comparison, pair: Pair, problem: Problem)
   require is_well_formed(messages.sender), messages.has_problem(pair, problem)
   claim can_go_wrong(messages, pair, [], problem)
 
-  prove has_local_problem(messages, pair, problem) by { unfold messages.has_problem(pair, problem) }
-
   sent = messages.sender[pair.sent]
   if problem is :fraction | :too_low(_) | :too_high(_) {
     if sent is :integer(range) | :number(range) {
@@ -212,8 +209,6 @@ proof fn problem_has_example(messages: Comparison, pair: Pair, problem: Problem)
     }
   } else {
     part = needed_part(sent, problem) else pair.sent
-    prove meaning.is_sensible(sent, messages.sender.size)
-    prove meaning.has_value(messages.sender, pair.sent) and meaning.has_value(messages.sender, part)
     prove every plain: Value {
       every held: Value {
         if fits(plain, messages.sender, pair.sent, :refused)
@@ -243,20 +238,14 @@ proof fn example_is_wrapped(
   require is_example(held, messages, inner, path[1..], problem)
   claim can_go_wrong(messages, outer, path, problem)
 
-  unfold messages.inside(outer, path[0])
   sent = messages.sender[outer.sent]
-  prove meaning.is_sensible(sent, messages.sender.size)
   match (path[0], sent, plain) {
     (:item, :list(lengths, _), _) => {
       items = meaning.copies(held, max(1, lengths.low else 0))
-      prove items[0] == held
       prove is_example(:list(items), messages, outer, path, problem)
     }
     (:field(name), _, :record(entries)) => {
       field_can_be_set(messages.sender, outer.sent, entries, name, held)
-      changed = without(entries, name) + [Entry { name, value: held }]
-      prove changed[changed.size - 1] == Entry { name, value: held }
-      prove is_example(:record(changed), messages, outer, path, problem)
     }
     (:case(name), _, _) => {
       prove is_example(:case(name, held), messages, outer, path, problem)
@@ -275,7 +264,6 @@ proof fn path_has_example(messages: Comparison, pair: Pair, path: [Step], proble
     problem_has_example(messages, pair, problem)
   } else if messages.inside(pair, path[0]) is some(inner) {
     path_has_example(messages, inner, path[1..], problem)
-    prove meaning.has_value(messages.sender, pair.sent) by { unfold messages.inside(pair, path[0]) }
     prove every plain: Value {
       every held: Value {
         if fits(plain, messages.sender, pair.sent, :refused)

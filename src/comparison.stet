@@ -152,7 +152,6 @@ pub fn Comparison.broken_pairs(self, roots: [Pair]) -> Set<Pair> {
     prove @has_problem(pair, @problems(pair)[0])
   }
 
-  prove @is_traced(broken.keys())
   prove every at in 0..broken.size { @is_broken(broken.keys()[at]) } by {
     traced_is_broken(self, broken.keys(), at)
   }

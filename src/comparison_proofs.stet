@@ -94,15 +94,9 @@ proof fn number_is_read(amount: Fraction, from: Limits<Number>, to: Limits<Numbe
   claim meaning.is_in_range(amount, to)
   claim if from.low is some(only) and from.high == only and only.is_whole() { amount.is_whole() }
 
-  if from.low is some(low) and to.low is some(limit) {
-    number.order_is_numeric(low, limit)
-    fraction.lies_somewhere(amount, limit.value(), low.value())
-  }
+  if from.low is some(low) and to.low is some(limit) { number.order_is_numeric(low, limit) }
 
-  if from.high is some(high) and to.high is some(limit) {
-    number.order_is_numeric(limit, high)
-    fraction.lies_somewhere(limit.value(), amount, high.value())
-  }
+  if from.high is some(high) and to.high is some(limit) { number.order_is_numeric(limit, high) }
 
   if from.low is some(only) and from.high == only and only.is_whole() {
     fraction.equal_to_whole_is_whole(only.value(), amount)
@@ -140,15 +134,12 @@ pub proof fn follow_further(messages: Comparison, pair: Pair, path: [Step], step
 
   if path.size > 0 and messages.inside(pair, path[0]) is some(inner) {
     follow_further(messages, inner, path[1..], step)
-    prove (path + [step])[1..] == path[1..] + [step]
   }
 }
 
 pub proof fn problem_breaks(messages: Comparison, pair: Pair, problem: Problem) {
   require messages.has_problem(pair, problem)
   claim messages.is_broken(pair)
-
-  prove messages.leads_to(pair, Route { steps: [] }, problem)
 }
 
 pub proof fn broken_part_breaks(messages: Comparison, outer: Pair, step: Step, inner: Pair) {
@@ -160,7 +151,6 @@ pub proof fn broken_part_breaks(messages: Comparison, outer: Pair, step: Step, i
       if messages.leads_to(inner, route, problem) { messages.is_broken(outer) }
     }
   } by {
-    prove ([step] + route.steps)[1..] == route.steps
     prove messages.leads_to(outer, Route { steps: [step] + route.steps }, problem)
   }
 }
@@ -199,11 +189,6 @@ proof fn traced_is_broken(messages: Comparison, broken: [Pair], at: Int) {
   decreases at
 
   pair = broken[at]
-  prove every problem: Problem {
-    if messages.has_problem(pair, problem) { messages.is_broken(pair) }
-  } by {
-    problem_breaks(messages, pair, problem)
-  }
 
   prove every earlier in 0..at {
     if messages.contains(pair, broken[earlier]) { messages.is_broken(pair) }
@@ -241,7 +226,6 @@ proof fn paths_stay_within(
   decreases path.size
 
   if path.size > 0 and messages.inside(pair, path[0]) is some(inner) {
-    prove messages.contains(pair, inner) by { unfold messages.inside(pair, path[0]) }
     paths_stay_within(messages, pairs, broken, inner, path[1..])
   }
 }
@@ -249,8 +233,6 @@ proof fn paths_stay_within(
 proof fn agreeing_has_no_problem(messages: Comparison, pair: Pair, problem: Problem) {
   require messages.agrees(pair)
   claim not messages.has_problem(pair, problem)
-
-  unfold messages.has_problem(pair, problem)
 }
 
 proof fn broken_are_covered(messages: Comparison, pairs: Set<Pair>, broken: Set<Pair>, root: Pair) {

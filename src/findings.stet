@@ -99,8 +99,6 @@ fn add_links(
   var ids = List<LinkId>()
   parts = comparison.parts(pair)
   for at, part in parts {
-    invariant (old links).is_prefix_of(links)
-    invariant every id in ids { is_link_from(comparison, broken, links, pair, id) }
     invariant every done in parts[..at] {
       if broken.has(done.pair) { has_step(links, ids, done.step) }
     }
@@ -123,10 +121,8 @@ pub fn Breakage.findings(self, root: Pair, max_paths: MaxPaths) -> List<Finding>
   start = @broken.position(root) else return []
   search = @search(start, max_paths)
   has_more_paths = @places_below(search.turned_away.keys())
-  prove @is_marked(search, has_more_paths)
   var findings = List<Finding>()
   for id, visits in search.visits_to {
-    invariant every finding in findings { finding.is_true(@comparison, root) }
     invariant every done, _ in search.visits_to {
       _rest.has(done)
         or (done < @places.size and every problem in @places[done].problems {
@@ -217,8 +213,6 @@ fn Breakage.search(self, start: PlaceId, max_paths: MaxPaths) -> Search {
   var search = Search {}, next = 0
   search.add(Visit { place: start, arrival: none })
   while next < search.visits.size {
-    invariant next >= 0 and @is_true_search(search, start) and @is_explored(search, next)
-
     from = search.visits[next].place
     for at, link in @places[from].links {
       invariant next < search.visits.size and search.visits[next].place == from

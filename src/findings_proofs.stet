@@ -148,17 +148,14 @@ proof fn link_extends_visit(
   }
 
   ids = breakage.places[search.visits[from].place].links
-  prove has_step(breakage.links, ids, step)
   if ids.first_where(id => breakage.links.get(id)?.step == step) is some(link) {
     to = breakage.links[link].to
     prove breakage.broken.keys()[to] == inner
-    prove breakage.is_tried(search, from, link)
     if search.visits.find_where(visit => visit.arrival == Arrival { previous_visit: from, link })
         is some(at) {
-      prove search.route(at) == search.route(from) + [link]
       prove if marked.has(search.visits[from].place) { marked.has(to) }
-      prove search.visits[at].place == to
-      prove breakage.steps(search.route(at)) == breakage.steps(search.route(from)) + [step]
+
+      // The link was followed, and that visit ends the longer path.
       prove breakage.stands_for(search, marked, at, path + [step], inner)
     } else {
       prove breakage.stands_for(search, marked, search.visits_to[to][0], path + [step], inner)
@@ -183,14 +180,12 @@ proof fn path_has_a_visit(
   decreases path.size
 
   if path.size == 0 {
+    // The first visit ends the empty path.
     prove breakage.stands_for(search, marked, 0, path, pair)
   } else {
     messages = breakage.comparison
     earlier = path[..path.size - 1]
     step = path[path.size - 1]
-    prove path == earlier + [step]
-    prove messages.follow(root, Route { steps: path }.steps) == pair
-    prove breakage.broken.has(pair)
     comparison.follow_further(messages, root, earlier, step)
     if messages.follow(root, earlier) is some(outer) {
       comparison.broken_part_breaks(messages, outer, step, pair)

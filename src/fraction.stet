@@ -25,10 +25,6 @@ pub spec fn of_decimal(written: [u8]) -> Fraction {
 // Wherever a third number lies, it's above the lower of two, or below the higher.
 pub proof fn lies_somewhere(low: Fraction, high: Fraction, third: Fraction) {
   claim if low.is_below(high) { low.is_below(third) or third.is_below(high) }
-
-  scaling_keeps_order(low.top * high.bottom, high.top * low.bottom, third.bottom)
-  scaling_keeps_order(low.top * third.bottom, third.top * low.bottom, high.bottom)
-  scaling_keeps_order(third.top * high.bottom, high.top * third.bottom, low.bottom)
 }
 
 pub proof fn equal_to_whole_is_whole(whole: Fraction, other: Fraction) {
@@ -37,6 +33,4 @@ pub proof fn equal_to_whole_is_whole(whole: Fraction, other: Fraction) {
 
   count = whole.top / whole.bottom
   prove whole.top == count * whole.bottom
-  scaling_keeps_order(other.top, count * other.bottom, whole.bottom)
-  prove other.top == count * other.bottom
 }

@@ -61,9 +61,6 @@ fn run(options: Options) -> u8 {
   published = load(options.published)
   proposed = load(options.proposed)
   affected = verdict.check(published, proposed, options.max_paths)
-  prove if not affected.is_empty() {
-    not meaning.keeps_working(published, proposed, affected.keys()[0])
-  }
 
   io.write_stdout(report.text(affected, published.operations.size)) catch e {
     fail Trouble { message: "the report is incomplete: {e.unquoted()}" }

@@ -27,6 +27,7 @@ pub proof fn order_is_numeric(a: Number, b: Number) {
   claim (a < b) == a.value().is_below(b.value())
   claim (a == b) == a.value().equals(b.value())
 
+  // Unless they're equal, one of them is the lower.
   if a < b { lower_is_below(a, b) }
   if b < a { lower_is_below(b, a) }
 }
@@ -68,13 +69,8 @@ pub fn parse(written: Str) -> Number? {
     places: places.bytes,
   }
 
-  prove unsigned(written) == written.trim_prefix("-")
-  prove parts.are_trimmed()
-  prove text == parts.unsigned()
   spec leading = before_point.bytes[..before_point.skip(0, "0")]
   spec trailing = (after_point else "").bytes[places.size..]
-  prove before_point == leading + parts.whole
-  prove (after_point else "") == parts.places + trailing
   proof parts_keep_value(written, parts, leading, trailing)
   prove if parts.is_negative {
     stores(-(whole.size + 1), mirror_of(digits) + ['~'], ['-'] + text, parts)
@@ -117,12 +113,7 @@ fn mirrored(digits: Str) -> Text {
   claim result == mirror_of(digits) + ['~']
 
   var mirror = ""
-  for at, digit in digits.bytes {
-    invariant mirror == mirror_of(digits.bytes[..at])
-
-    prove signed_decimal('9' - digit) == [mirror_digit(digit)]
-    mirror.add_int('9' - digit)
-  }
+  for digit in digits.bytes { mirror.add_int('9' - digit) }
 
   mirror + "~"
 }

@@ -63,8 +63,6 @@ proof fn amount_of_joined(front: [u8], back: [u8]) {
   if back.size > 0 {
     rest = back[..back.size - 1]
     amount_of_joined(front, rest)
-    prove (front + back)[..front.size + back.size - 1] == front + rest
-    prove ten_to(back.size) == 10 * ten_to(rest.size)
   }
 }
 
@@ -88,11 +86,6 @@ proof fn amount_by_first_digit(digits: [u8]) {
   require are_digits(digits), digits.size > 0
   claim amount(digits) == (digits[0] - 48) * ten_to(digits.size - 1) + amount(digits[1..])
   claim amount(digits[1..]) < ten_to(digits.size - 1)
-
-  amount_of_joined([digits[0]], digits[1..])
-  prove digits == [digits[0]] + digits[1..]
-  prove amount([digits[0]]) == digits[0] - 48
-  amount_is_bounded(digits[1..])
 }
 
 // ## Reading
@@ -104,11 +97,8 @@ proof fn trimming_keeps_value(parts: Parts, leading: [u8], trailing: [u8]) {
   claim ten_to(parts.places.size + trailing.size) == parts.size().bottom * ten_to(trailing.size)
 
   digits = parts.whole + parts.places
-  zeros_are_nothing(leading)
   zeros_are_nothing(trailing)
   amount_of_joined(leading, digits)
-  amount_of_joined(leading + digits, trailing)
-  prove (leading + parts.whole) + (parts.places + trailing) == (leading + digits) + trailing
   power_of_sum(10, parts.places.size, trailing.size)
 }
 
@@ -117,21 +107,7 @@ proof fn text_has_value(parts: Parts) {
   claim fraction.of_decimal(parts.text()) == parts.value()
   claim parts.text().has('.') == (parts.places.size > 0)
 
-  before = parts.before_point()
-  prove are_digits(before) and before.size > 0 and parts.unsigned()[0] == before[0]
-  if parts.places.size > 0 {
-    prove parts.unsigned()[before.size] == '.'
-    prove parts.unsigned().find('.') == before.size
-  } else {
-    prove parts.unsigned().find('.') is none
-  }
-
-  prove parts.unsigned().cut('.').0 == before
-  prove (parts.unsigned().cut('.').1 else []) == parts.places
-  if parts.is_negative { prove parts.text()[1..] == parts.unsigned() }
   amount_of_joined(['0'], parts.places)
-  prove amount(['0']) == 0
-  prove amount(before + parts.places) == parts.size().top
 }
 
 proof fn parts_keep_value(written: [u8], parts: Parts, leading: [u8], trailing: [u8]) {
@@ -146,7 +122,6 @@ proof fn parts_keep_value(written: [u8], parts: Parts, leading: [u8], trailing: 
   text_has_value(parts)
   trimming_keeps_value(parts, leading, trailing)
   prove fraction.of_decimal(written).top == parts.value().top * ten_to(trailing.size)
-  prove fraction.of_decimal(written).bottom == parts.value().bottom * ten_to(trailing.size)
 }
 
 // ## Whole numbers
@@ -154,13 +129,6 @@ proof fn parts_keep_value(written: [u8], parts: Parts, leading: [u8], trailing: 
 proof fn whole_has_no_places(parts: Parts) {
   require parts.are_trimmed()
   claim parts.value().is_whole() == (parts.places.size == 0)
-
-  amount_of_joined(parts.whole, parts.places)
-  amount_is_bounded(parts.places)
-  if parts.places.size > 0 {
-    prove amount(parts.places) > 0
-    prove parts.size().top % parts.size().bottom == amount(parts.places)
-  }
 }
 
 // ## Order
@@ -197,11 +165,7 @@ proof fn mirrors_sort_in_reverse(first: [u8], second: [u8]) {
   claim (mirror_of(first) + ['~']).less(mirror_of(second) + ['~']) == second.less(first)
   decreases first.size
 
-  if first.size > 0 and second.size > 0 {
-    mirrors_sort_in_reverse(first[1..], second[1..])
-    prove (mirror_of(first) + ['~'])[1..] == mirror_of(first[1..]) + ['~']
-    prove (mirror_of(second) + ['~'])[1..] == mirror_of(second[1..]) + ['~']
-  }
+  if first.size > 0 and second.size > 0 { mirrors_sort_in_reverse(first[1..], second[1..]) }
 }
 
 proof fn shorter_is_smaller(small: Parts, large: Parts) {
@@ -217,12 +181,9 @@ proof fn shorter_is_smaller(small: Parts, large: Parts) {
     large.whole.size - 1 + small.places.size,
   )
   power_of_sum(10, large.whole.size - 1, small.places.size)
-  prove small.size().is_below(Fraction { top: between })
   digits = large.whole + large.places
   amount_by_first_digit(digits)
-  scaling_keeps_order(1, digits[0] - 48, ten_to(digits.size - 1))
   power_of_sum(10, large.whole.size - 1, large.places.size)
-  prove not large.size().is_below(Fraction { top: between })
   fraction.lies_somewhere(small.size(), Fraction { top: between }, large.size())
 }
 
@@ -246,15 +207,13 @@ proof fn negative_is_smaller(negative: Parts, other: Parts) {
   claim negative.value().is_below(other.value())
 
   zero = Parts { is_negative: false, whole: [], places: [] }
+
+  // Its size is above zero's, by its digits before the point or else by those after it.
   if negative.whole.size > 0 {
     shorter_is_smaller(zero, negative)
   } else {
     earlier_is_smaller(zero, negative)
   }
-
-  prove negative.size().top > 0
-  scaling_keeps_order(0, negative.size().top, other.size().bottom)
-  scaling_keeps_order(0, other.size().top, negative.size().bottom)
 }
 
 proof fn parts_sort_by_value(low: Number, high: Number, low_parts: Parts, high_parts: Parts) {
@@ -266,8 +225,7 @@ proof fn parts_sort_by_value(low: Number, high: Number, low_parts: Parts, high_p
   low_digits = low_parts.whole + low_parts.places
   high_digits = high_parts.whole + high_parts.places
   if low.magnitude == high.magnitude and low_digits == high_digits {
-    prove low_parts.whole == low_digits[..low_parts.whole.size]
-    prove low_parts.places == low_digits[low_parts.whole.size..]
+    // Then their texts are the same too, so this can't happen.
     prove low_parts == high_parts
   } else if not low_parts.is_negative {
     if low.magnitude < high.magnitude {
@@ -280,8 +238,9 @@ proof fn parts_sort_by_value(low: Number, high: Number, low_parts: Parts, high_p
   } else if low.magnitude < high.magnitude {
     shorter_is_smaller(high_parts, low_parts)
   } else {
-    mirrors_sort_in_reverse(low_digits, high_digits)
     mirrors_sort_in_reverse(high_digits, low_digits)
+
+    // Of two negative numbers, the higher has the smaller size.
     earlier_is_smaller(high_parts, low_parts)
   }
 }

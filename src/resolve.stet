@@ -21,8 +21,6 @@ pub fn read(text: Str) -> Description {
   resolver.define(document.definitions)
   var operations = Map<Text, Operation>()
   for operation in document.operations {
-    invariant resolver.is_sound()
-
     request = resolver.id_of(operation.request)
     response = resolver.id_of(operation.response)
     operations[operation.name.text] = Operation { request, response }
@@ -43,8 +41,6 @@ fn Resolver.define(edit self, definitions: [Definition]) {
 
   var aliases = Map<Text, Name>()
   for definition in definitions {
-    invariant @is_sound()
-
     if definition.body is :named(target) {
       aliases[definition.name.text] = target
     } else {
@@ -114,9 +110,6 @@ fn Resolver.shape_of(edit self, written: Type) -> Shape {
     :record(members) => {
       var fields = Map<Text, Field>()
       for member in members.sorted_by(each => each.name.text[..]) {
-        invariant @is_sound() and old @shapes.size <= @shapes.size
-        invariant every _, field in fields { field.shape < @shapes.size }
-
         fields[member.name.text] = Field {
           shape: @id_of(member.holds),
           is_optional: member.is_optional,
@@ -128,9 +121,6 @@ fn Resolver.shape_of(edit self, written: Type) -> Shape {
     :choice(members) => {
       var cases = Map<Text, ShapeId>()
       for member in members.sorted_by(each => each.name.text[..]) {
-        invariant @is_sound() and old @shapes.size <= @shapes.size
-        invariant every _, case in cases { case < @shapes.size }
-
         cases[member.name.text] = @id_of(member.holds)
       }
 
@@ -181,13 +171,11 @@ fn find_finite(shapes: [Shape]) -> List<Bool> {
 
   var can_end = List.filled(shapes.size, false)
   while ready.pop() is some(id) {
-    invariant can_end.size == shapes.size
     invariant every done, is_set in can_end {
       if is_set { has_value(shapes, done) }
     }
 
     if not can_be_built(shapes[id], can_end) { continue }
-    prove has_values_for_parts(shapes, shapes[id])
     proof value_is_built(shapes, id)
     can_end[id] = true
     for user in users[id] {

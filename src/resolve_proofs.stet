@@ -44,7 +44,6 @@ proof fn fields_can_be_filled(shapes: [Shape], fields: Map<Text, Field>, count: 
     fields_can_be_filled(shapes, fields, count - 1)
     last = fields.entry_list()[count - 1]
     if not last.value.is_optional {
-      prove has_value(shapes, last.value.shape)
       prove every earlier: Entries {
         every value: Value {
           if fills(earlier, shapes, fields, count - 1)
@@ -58,10 +57,6 @@ proof fn fields_can_be_filled(shapes: [Shape], fields: Map<Text, Field>, count: 
           }
         }
       }
-    } else {
-      prove every earlier: Entries {
-        if fills(earlier, shapes, fields, count - 1) { fills(earlier, shapes, fields, count) }
-      }
     }
   }
 }
@@ -69,8 +64,6 @@ proof fn fields_can_be_filled(shapes: [Shape], fields: Map<Text, Field>, count: 
 proof fn value_is_built(shapes: [Shape], id: Size) {
   require id < shapes.size, are_sensible(shapes), has_values_for_parts(shapes, shapes[id])
   claim has_value(shapes, id)
-
-  prove meaning.is_sensible(shapes[id], shapes.size)
 
   match shapes[id] {
     :nothing => { prove fits(:nothing, shapes, id, :refused) }

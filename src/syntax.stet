@@ -56,8 +56,6 @@ pub fn parse(text: Str) -> Document {
   reject_lone_returns(input, text)
   _ = input.eat("\u{feff}")
   while input.skip_to_token() is not none {
-    invariant document.is_sensible()
-
     if input.eat_keyword("type", word_bytes) {
       document.definitions.push(parse_definition(edit input))
     } else if input.eat_keyword("operation", word_bytes) {
@@ -158,8 +156,6 @@ fn parse_members(edit input: Scanner, kind: MemberKind) -> List<Member> {
   input.expect_token("\{")
   var members = List<Member>()
   while not input.eat_token("}") {
-    invariant every member in members { is_sensible(member.holds) }
-
     name = parse_name(edit input, "a {kind.name}'s name or `}`")
     is_optional = kind is :field and input.eat_token("?")
     if input.eat_token(":") {

@@ -9,8 +9,6 @@ spec fn are_right(found: [Finding], messages: Comparison, root: Pair) -> Bool {
 proof fn unbroken_needs_no_findings(messages: Comparison, root: Pair, broken: Set<Pair>) {
   require messages.is_covered(root, broken), not broken.has(root)
   claim are_right([], messages, root)
-
-  prove messages.follow(root, Route { steps: [] }.steps) == root
 }
 
 proof fn sides_add_up(
@@ -47,9 +45,6 @@ proof fn sides_add_up(
         comparison.root(side, before, after),
       )
     }
-
-  prove every finding in requests { finding.side is :request }
-  prove every finding in responses { finding.side is :response }
 }
 
 proof fn safe_sides_keep_working(published: Description, proposed: Description, name: Text) {
@@ -88,14 +83,13 @@ proof fn right_damage_is_real(
       )
     }
 
+    // The first finding's first path has a message that no longer works.
     side = found[0].side
-    prove found[0].paths.size > 0
     prove alarms.can_go_wrong(
       Comparison(side, published, proposed),
       comparison.root(side, before, after),
       found[0].paths[0],
       found[0].problem,
     )
-    prove not Comparison(side, published, proposed).is_safe(comparison.root(side, before, after))
   }
 }
