@@ -1,18 +1,50 @@
-// What it means for a finding not to be a false alarm: some message that the sender may send goes
-// wrong in just that way, at just that path. This is only for claims.
+// What it means for findings to match real messages. Some message that the sender may send goes
+// wrong in just the way that each says, at just its path, and no message goes wrong in a way that
+// none says. This is only for claims.
 part alarms_proofs
 
-import ./comparison { Comparison }
+import ./comparison { Comparison, Route }
 import ./description { Shape }
 import ./findings { Finding }
 import ./fraction { Fraction }
-import ./judge { Kind, Pair, Problem, Step }
+import ./judge { Excess, Kind, Pair, Problem, Step }
 import ./limits { Limits }
 import ./meaning { Entry, UnknownFields, Value, fits, is_in_range, is_length_in, is_well_formed }
 import ./number { Number }
 
 pub spec fn is_real(finding: Finding, messages: Comparison, root: Pair) -> Bool {
   every path in finding.paths { can_go_wrong(messages, root, path, finding.problem) }
+}
+
+// Whether each way in which any message can go wrong has a finding, which lists the path or says
+// that there are more.
+pub spec fn miss_nothing(found: [Finding], messages: Comparison, root: Pair) -> Bool {
+  every route: Route {
+    every problem: Problem {
+      if can_go_wrong(messages, root, route.steps, problem) and matters(problem, messages) {
+        any finding in found {
+          is_alike(finding.problem, problem)
+            and finding.covers(messages, root, route, finding.problem)
+        }
+      }
+    }
+  }
+}
+
+spec fn matters(problem: Problem, messages: Comparison) -> Bool {
+  problem is not :unknown_field(_) or comparison.unknown_fields(messages.side) is :refused
+}
+
+// Whether two problems are the same to a reader, which doesn't know the sender's description.
+spec fn is_alike(one: Problem, other: Problem) -> Bool {
+  match (one, other) {
+    (:other_kind(_, _), :other_kind(_, _)) => true
+    (:too_low(a), :too_low(b)) | (:too_high(a), :too_high(b)) => a.reader_limit == b.reader_limit
+    (:too_short(_, a), :too_short(_, b)) | (:too_long(_, a), :too_long(_, b)) =>
+      a.reader_limit == b.reader_limit
+    (:absent_field(a) | :optional_field(a), :absent_field(b) | :optional_field(b)) => a == b
+    else => one == other
+  }
 }
 
 pub spec fn can_go_wrong(messages: Comparison, pair: Pair, path: [Step], problem: Problem) -> Bool {
@@ -63,9 +95,11 @@ spec fn shows(value: Value, shape: Shape, problem: Problem) -> Bool {
     (:too_high(excess), :number(amount), :integer(range) | :number(range)) =>
       range.high == excess.reader_limit and excess.reader_limit.value().is_below(amount)
     (:too_short(kind, excess), _, :text(lengths) | :list(lengths, _)) => is_of_kind(value, kind)
+      and takes_kind(shape, value)
       and lengths.low == excess.reader_limit
       and length_of(value) < excess.reader_limit
     (:too_long(kind, excess), _, :text(lengths) | :list(lengths, _)) => is_of_kind(value, kind)
+      and takes_kind(shape, value)
       and lengths.high == excess.reader_limit
       and length_of(value) > excess.reader_limit
     (:absent_field(name) | :optional_field(name), :record(entries), :record(fields)) => fields.get(
@@ -115,5 +149,24 @@ pub proof fn true_finding_is_real(finding: Finding, messages: Comparison, root: 
 
   prove every path in finding.paths { can_go_wrong(messages, root, path, finding.problem) } by {
     path_has_example(messages, root, path, finding.problem)
+  }
+}
+
+pub proof fn complete_findings_miss_nothing(found: [Finding], messages: Comparison, root: Pair) {
+  require findings.are_complete(found, messages, root)
+  claim miss_nothing(found, messages, root)
+
+  prove every route: Route {
+    every problem: Problem {
+      every value: Value {
+        if is_example(value, messages, root, route.steps, problem) and matters(problem, messages) {
+          any actual: Problem {
+            is_alike(actual, problem) and messages.leads_to(root, route, actual)
+          }
+        }
+      }
+    }
+  } by {
+    fault_has_problem(value, messages, root, route.steps, problem)
   }
 }

@@ -276,3 +276,83 @@ proof fn path_has_example(messages: Comparison, pair: Pair, path: [Step], proble
     }
   }
 }
+
+// ## The other way: from a message that goes wrong to the problem
+
+spec fn leads_to_alike(messages: Comparison, pair: Pair, path: [Step], problem: Problem) -> Bool {
+  messages.follow(pair, path) is some(end) and any actual: Problem {
+    is_alike(actual, problem) and messages.has_problem(end, actual)
+  }
+}
+
+// The same problem, with what the sender's shape really says.
+spec fn as_judged(problem: Problem, sent: Shape, read: Shape) -> Problem {
+  match (problem, sent) {
+    (:other_kind(_, _), _) => :other_kind(judge.kind_of(sent), judge.kind_of(read))
+    (:too_low(excess), :integer(from) | :number(from)) =>
+      :too_low(Excess { ..excess, sender_limit: from.low })
+    (:too_high(excess), :integer(from) | :number(from)) =>
+      :too_high(Excess { ..excess, sender_limit: from.high })
+    (:too_short(kind, excess), :text(from) | :list(from, _)) =>
+      :too_short(kind, Excess { ..excess, sender_limit: from.low })
+    (:too_long(kind, excess), :text(from) | :list(from, _)) =>
+      :too_long(kind, Excess { ..excess, sender_limit: from.high })
+    (:absent_field(name) | :optional_field(name), :record(fields)) => if fields.has(name) {
+      :optional_field(name)
+    } else {
+      :absent_field(name)
+    }
+    else => problem
+  }
+}
+
+proof fn shown_problem_is_judged(value: Value, messages: Comparison, pair: Pair, problem: Problem) {
+  require fits(value, messages.sender, pair.sent, :refused), matters(problem, messages)
+  require messages.reader.get(pair.read) is some(shape) and shows(value, shape, problem)
+  claim leads_to_alike(messages, pair, [], problem)
+
+  sent = messages.sender[pair.sent]
+  read = messages.reader[pair.read]
+  if value is :number(amount) and sent is :integer(from) | :number(from) {
+    if from.low is some(low) {
+      if problem is :too_low(excess) { number.order_is_numeric(low, excess.reader_limit) }
+      if from.high == low and low.is_whole() {
+        fraction.equal_to_whole_is_whole(low.value(), amount)
+      }
+    }
+
+    if from.high is some(high) and problem is :too_high(excess) {
+      number.order_is_numeric(excess.reader_limit, high)
+    }
+  }
+
+  actual = as_judged(problem, sent, read)
+  prove judge.has_problem(messages.side, sent, read, actual) by { cases problem }
+  prove is_alike(actual, problem) and messages.has_problem(pair, actual)
+}
+
+proof fn fault_has_problem(
+  value: Value,
+  messages: Comparison,
+  pair: Pair,
+  path: [Step],
+  problem: Problem,
+) {
+  require fits(value, messages.sender, pair.sent, :refused), matters(problem, messages)
+  require goes_wrong(value, messages.reader, pair.read, path, problem)
+  claim leads_to_alike(messages, pair, path, problem)
+  decreases path.size
+
+  if path.size == 0 {
+    shown_problem_is_judged(value, messages, pair, problem)
+  } else if messages.inside(pair, path[0]) is some(inner) {
+    prove every held: Value {
+      if fits(held, messages.sender, inner.sent, :refused)
+          and goes_wrong(held, messages.reader, inner.read, path[1..], problem) {
+        leads_to_alike(messages, inner, path[1..], problem)
+      }
+    } by {
+      fault_has_problem(held, messages, inner, path[1..], problem)
+    }
+  }
+}

@@ -136,7 +136,7 @@ fn unknown_cases(sent: Map<Text, ShapeId>, read: Map<Text, ShapeId>) -> List<Pro
   sent.filter_map((name, _) => if read.has(name) { none } else { Problem.unknown_case(name) })
 }
 
-table kind_of(shape: Shape) -> Kind {
+pub table kind_of(shape: Shape) -> Kind {
   :nothing    => :nothing
   :boolean    => :boolean
   :integer(_) => :integer

@@ -37,8 +37,7 @@ pub spec fn Damage.is_right(
     }
 }
 
-// Whether the operation really stops working, and some message goes wrong at each path that's
-// listed.
+// Whether the operation really stops working, and its findings are just where messages go wrong.
 pub spec fn Damage.is_real(
   self,
   published: Description,
@@ -49,6 +48,13 @@ pub spec fn Damage.is_real(
     and if self is :changed(found) {
       published.operations.get(name) is some(before)
         and proposed.operations.get(name) is some(after)
+        and (every side: Side {
+          alarms.miss_nothing(
+            found,
+            Comparison(side, published, proposed),
+            comparison.root(side, before, after),
+          )
+        })
         and every finding in found {
           alarms.is_real(
             finding,

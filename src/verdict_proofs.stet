@@ -83,6 +83,20 @@ proof fn right_damage_is_real(
       )
     }
 
+    prove every side: Side {
+      alarms.miss_nothing(
+        found,
+        Comparison(side, published, proposed),
+        comparison.root(side, before, after),
+      )
+    } by {
+      alarms.complete_findings_miss_nothing(
+        found,
+        Comparison(side, published, proposed),
+        comparison.root(side, before, after),
+      )
+    }
+
     // The first finding's first path has a message that no longer works.
     side = found[0].side
     prove alarms.can_go_wrong(
