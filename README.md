@@ -94,20 +94,41 @@ report says so. It never leaves out an operation or a change.
 
 ## What's proved and what's tested
 
-Two things are proved, for any two descriptions once they've been read. The claims are on `check` in
-src/verdict.stet, and src/meaning.stet defines their terms.
+These are proved for any two descriptions, once they've been read. The claims are on `check` in
+src/verdict.stet, and src/meaning.stet and src/alarms.stet say what they mean for real messages. An
+old client is taken to ignore fields that it doesn't know.
 
-- If an operation isn't found to be affected, the proposed service accepts every request that the
-  published description allows. And an old client, if it ignores fields that it doesn't know, can
-  read every response that the proposed description allows.
-- If the descriptions differ only in how their types are named, ordered and shared, no operation is
-  found to be affected.
+- **A pass is safe.** If an operation isn't found to be affected, the proposed service accepts every
+  request that the published description allows, and an old client can read every response that the
+  proposed one allows.
+- **There are no false alarms.** An affected operation was removed, or has at least one finding. For
+  each path of each finding, some message that its sender may send goes wrong there, in that way.
+- **No change is left out.** Wherever a request or a response can go wrong, at any depth, there's a
+  finding for that. It lists the path, or else lists another path to the same change and says that
+  there are more.
+- **Names and order don't matter.** If the descriptions differ only in how their types are named,
+  ordered and shared, no operation is found to be affected.
 
-The rest is only tested:
+These are proved of the code around it:
 
-- Reading a description, including the order of its decimal numbers and which of them are whole.
-- That there are no other false alarms, and that each finding has the right paths. A model checks
-  both on generated releases, by building real messages and validating them, to a depth of three.
-- The report's wording and the exit codes.
+- A limit is read as the exact value of its decimal. Limits are ordered, and called whole, just as
+  those values are (src/number.stet).
+- A description that's accepted has an operation, and each of its types has limits that make sense
+  and allows some finite message (`read` in src/resolve.stet). That's all that the proof of no false
+  alarms needs.
+- Once the command line is read, the command exits with 0 or 1 only if it accepted both descriptions,
+  and then with 0 just if every operation keeps working. Otherwise it exits with 2 (src/main.stet).
+
+The proofs cover runs that finish without a panic. The rest is only tested:
+
+- That a description's text is given the right meaning, that valid text is accepted, and that all
+  other text is refused. A second, plain reader has to agree on thousands of damaged descriptions.
+  Damage that leaves a valid description, such as losing its last operation, can't be noticed.
+- That the report prints every finding and path, on generated releases, and its wording, on examples.
+- That paths come shortest first, with none twice, that `--max-paths` is kept to, and that "more
+  paths" is only said when there are some.
+- The whole way from text to findings. A model builds real messages for generated releases, whose
+  limits may be negative, fractional or 24 digits long, and validates them. It follows every path
+  that's reported, and looks four steps deep for any that's missing.
 - That the checker finishes without a panic. A script runs it on 2,000 types that all lead to each
   other, and on a chain of 100,000.
