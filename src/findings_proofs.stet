@@ -150,7 +150,6 @@ proof fn link_extends_visit(
   ids = breakage.places[search.visits[from].place].links
   if ids.first_where(id => breakage.links.get(id)?.step == step) is some(link) {
     to = breakage.links[link].to
-    prove breakage.broken.keys()[to] == inner
     if search.visits.find_where(visit => visit.arrival == Arrival { previous_visit: from, link })
         is some(at) {
       prove if marked.has(search.visits[from].place) { marked.has(to) }
