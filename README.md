@@ -103,9 +103,9 @@ old client is taken to ignore fields that it doesn't know.
   proposed one allows.
 - **There are no false alarms.** An affected operation was removed, or has at least one finding. For
   each path of each finding, some message that its sender may send goes wrong there, in that way.
-- **No change is left out.** Wherever a request or a response can go wrong, at any depth, there's a
-  finding for that. It lists the path, or else lists another path to the same change and says that
-  there are more.
+- **No change is left out.** If a request or a response can have a wrong kind, number or length, a
+  missing field, or a field or a case that its reader refuses, at any depth, there's a finding for
+  that. It lists the path, or else lists another path to the same change and says that there are more.
 - **Names and order don't matter.** If the descriptions differ only in how their types are named,
   ordered and shared, no operation is found to be affected.
 
@@ -116,12 +116,12 @@ These are proved of the code around it:
 - A description that's accepted has an operation, and each of its types has limits that make sense
   and allows some finite message (`read` in src/resolve.stet). That's all that the proof of no false
   alarms needs.
-- Once the command line is read, the command exits with 0 or 1 only if it accepted both descriptions,
+- Given two files to compare, the command exits with 0 or 1 only if it accepted both descriptions,
   and then with 0 just if every operation keeps working. Otherwise it exits with 2 (src/main.stet).
 
 The proofs cover runs that finish without a panic. The rest is only tested:
 
-- That a description's text is given the right meaning, that valid text is accepted, and that all
+- That a file's text is given the right meaning, that valid text is accepted, and that all
   other text is refused. A second, plain reader has to agree on thousands of damaged descriptions.
   Damage that leaves a valid description, such as losing its last operation, can't be noticed.
 - That the report prints every finding and path, on generated releases, and its wording, on examples.

@@ -70,6 +70,7 @@ fn run(options: Options) -> u8 {
 }
 
 fn main() -> u8 {
+  claim after cli.read(_, _, _, _, _) returned _ { run called }
   claim every run(_) returned code { result == code }
   claim if run failed _ { result == 2 }
 
