@@ -50,6 +50,15 @@ test "a description that can't be read is refused, in either position" with scen
   })
 }
 
+test "a line separator after a comment doesn't hide a removed operation" with scenarios {
+  with_tool(() => {
+    kept = `operation a { request: {}, response: {} }`
+    write_file("old", kept + "\n# Next\u{2028}" + `operation b { request: {}, response: {} }`)
+    write_file("new", kept)
+    expect run_command("old new") == refusal("old:2:7: a line has to end with LF or CR LF")
+  })
+}
+
 test "both files have to be named" with scenarios {
   with_tool(() => {
     expect run_command("old").exit_code == 2
