@@ -1,3 +1,5 @@
+import extra/ucd/breaks
+
 fn type_of(text: Str) -> Type { parse("type T = {text}").definitions[0].body }
 
 fn error_in(text: Str) -> Text {
@@ -47,6 +49,27 @@ test "a lone CR is refused, so that a comment can't hide the lines after it" {
   expect error_in("type A = text\r\n# B\rtype B = text\r\n")
     == "2:4: a line has to end with LF or CR LF"
   expect error_in("type A = text\r") == "1:14: a line has to end with LF or CR LF"
+}
+
+// Returns how many types are declared, or none if the text is refused.
+fn type_count(text: Str) -> Size? {
+  document = parse(text) catch _ { return none }
+  document.definitions.size
+}
+
+// Unicode's own tables say what a person may see as the end of a line.
+test "a comment never runs past the end of a line, and may hold any other character" {
+  set_time_limit(120s)
+  var misread = List<Text>()
+  for code in 0..=0x10ffff {
+    c = Char.of(u32(code)) else continue
+    probe = "{c}a"
+    ends_line = breaks.line_segments(probe).list() is [first, _] and first.break_kind is :mandatory
+    expected: Size? = if c == '\n' { 1 } else if ends_line { none } else { 0 }
+    if type_count("# a{c}type A = text") != expected { misread.push(code.hex(4)) }
+  }
+
+  expect misread == []
 }
 
 test "a mistake is reported with its position" {
