@@ -28,8 +28,10 @@ SPEC.md is a short brief. These are the choices that its owner is likeliest to w
   release.
 - It's also refused for a name that's declared twice or not at all, limits that allow nothing, a
   choice with no cases, or a type that always contains itself. That goes for unused types too.
-- Lines end with LF or CR LF. A lone CR is refused, since it's unclear whether it ends a comment.
-- Within a line, only spaces, tabs and form feeds count as white space.
+- Lines end with LF or CR LF. Unicode's other line breaks (a lone CR, a vertical tab, U+0085, U+2028
+  and U+2029) are refused, since it's unclear whether they end a comment.
+- Within a line, only spaces, tabs and form feeds count as white space. A form feed can look like a
+  line break too, so it's refused after a `#` on its line.
 - A change to a type that no operation uses gives no finding, and nor does one to the items of a
   list that the sender has to leave empty.
 - A `number` whose limits allow just one whole value counts as an integer when it's sent.

@@ -23,7 +23,8 @@ fn is_word(token: Str) -> Bool { not token.is_empty() and token.chars.all(is_wor
 fn tokens_in(text: Str) -> List<Text> {
   var tokens = List<Text>()
   for line in text.trim_prefix("\u{feff}").replace("\r\n", "\n").split('\n') {
-    insist(not line.has('\r'))
+    insist(not line.chars.any(c => c is '\r' | '\u{b}' | '\u{85}' | '\u{2028}' | '\u{2029}'))
+    if line.cut('#').1 is some(after_hash) { insist(not after_hash.has('\u{c}')) }
     var token = ""
     chars = line.char_list()
     for at, c in chars {

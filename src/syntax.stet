@@ -53,7 +53,7 @@ pub fn parse(text: Str) -> Document {
   claim if succeeds { result.is_sensible() }
 
   var input = scan.new(text, scan.Comments { line: "#" }), document = Document {}
-  reject_lone_returns(input, text)
+  reject_other_line_ends(input, text)
   _ = input.eat("\u{feff}")
   while input.skip_to_token() is not none {
     if input.eat_keyword("type", word_bytes) {
@@ -70,15 +70,23 @@ pub fn parse(text: Str) -> Document {
   document
 }
 
-// Many editors start a new line at a lone CR, but a comment doesn't end there. It would swallow the
-// operations after it, and then nobody would be told that a release breaks them.
-fn reject_lone_returns(input: Scanner, text: Str) {
-  var at = 0
-  while text.bytes[at..].find('\r') is some(distance) {
-    at += distance + 1
-    if text.get(at) != '\n' {
-      fail input.error_at(at - 1, "a line has to end with LF or CR LF")
+// Editors and terminals start a new line at these characters, but a comment doesn't end there. It
+// would swallow the operations after it, and then nobody would be told that a release breaks them.
+fn reject_other_line_ends(input: Scanner, text: Str) {
+  var at = 0, may_be_comment = false
+  for c in text.chars {
+    is_other_line_end = match c {
+      '\r' => text.get(at + 1) != '\n'
+      '\u{c}' => may_be_comment  // Elsewhere, a form feed is white space.
+      else => c is '\u{b}' | '\u{85}' | '\u{2028}' | '\u{2029}'
     }
+
+    if is_other_line_end {
+      fail input.error_at(at, "a line has to end with LF or CR LF")
+    }
+
+    if c is '#' | '\n' { may_be_comment = c == '#' }
+    at += c.utf8_size()
   }
 }
 
