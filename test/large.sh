@@ -2,6 +2,9 @@
 # Runs the built program, $PROGRAM, on descriptions that are large, deep and tangled.
 set -eu
 
+# Each run takes a second or two. One whose time grew with the square of its input would be killed.
+ulimit -t 20
+
 # Compares the files old and new, expects breaking changes, and leaves the report in the file out.
 expect_breaking() {
   code=0
@@ -48,6 +51,20 @@ chain boolean > new
 expect_breaking
 expect_lines 1 'This was text, and is now a boolean'
 [ "$(sed -n 2p out | tr -cd a | wc -c)" -eq 100000 ]
+
+# A change at the bottom of 40,000 named types, which each use the next one twice.
+ladder() {
+  awk -v leaf="$1" 'BEGIN {
+    for (i = 0; i < 40000; i++) printf "type T%d = { a: T%d, b: T%d }\n", i, i + 1, i + 1
+    print "type T40000 = " leaf
+    print "operation deep { request: {}, response: T0 }"
+  }'
+}
+
+ladder text > old
+ladder boolean > new
+expect_breaking
+expect_lines 20 '^  response'
 
 # The deepest nesting that can be written without names.
 nest() {
