@@ -1,3 +1,4 @@
+import random { Rng }
 import ./resolve
 
 // Returns a line of paths for each finding in a request of type T, after the type Leaf has changed.
@@ -51,4 +52,77 @@ test "2^100 paths take no time" {
   }
 
   expect paths_to_leaf(types, 2) == ["{"a.".repeat(99)}a {"a.".repeat(99)}b ..."]
+}
+
+// ## Generated types
+
+// A record's fields, by name. Each holds the record with that number, or the leaf if there's none.
+type Fields = List<(Text, Size)>
+
+// Most records lead to the next, so the paths are long. A few other fields lead anywhere, or only
+// onward if the types aren't to be recursive.
+fn random_records(edit rng: Rng, is_recursive: Bool) -> List<Fields> {
+  count = rng.between(1, 40)
+  var records: List<Fields> = List.filled_by(count, id => [("a", id + 1)])
+  for extra in 0..rng.below(7) {
+    id = rng.below(count)
+    records[id].push(("b{extra}", rng.between(if is_recursive { 0 } else { id + 1 }, count)))
+  }
+
+  records
+}
+
+fn written(records: [Fields]) -> Text {
+  var types = "type T = T0 type T{records.size} = Leaf"
+  for id, fields in records {
+    types.add(" type T{id} = \{ {fields.map(((name, to)) => "{name}?: T{to}").join(", ")} }")
+  }
+
+  types
+}
+
+// Tries every path that passes no field twice. Returns those that reach the leaf, shortest first.
+fn all_paths(records: [Fields]) -> List<Text> {
+  var paths = List<Text>(), waiting = Deque<(Size, List<(Size, Text)>)>()
+  waiting.push_back((0, []))
+  while waiting.pop_front() is some((id, passed)) {
+    if id == records.size { paths.push(passed.map(((_, name)) => copy name).join(".")) }
+    for (name, to) in records.get(id) else [] {
+      if not passed.has((id, name)) { waiting.push_back((to, passed + [(id, name)])) }
+    }
+  }
+
+  paths
+}
+
+test "with room for them, the paths are just those that pass no field twice" (seed: u64) {
+  var rng = random.new(seed)
+  records = random_records(edit rng, is_recursive: true)
+  [line] = paths_to_leaf(written(records), 1_000_000) else panic("there's one change")
+  expect line.trim_suffix(" ...") == all_paths(records).join(" ")
+}
+
+test "without recursion, a limit keeps just the shortest paths, and says if there are more" (
+  seed: u64,
+) {
+  var rng = random.new(seed)
+  records = random_records(edit rng, is_recursive: false)
+  limit = rng.between(1, 8)
+  all = all_paths(records)
+  more = if all.size > limit { " ..." } else { "" }
+  expect paths_to_leaf(written(records), limit) == [all.first_items(limit).join(" ") + more]
+}
+
+test "with recursion, a limit keeps the shortest path, and some of the others in order" (
+  seed: u64,
+) {
+  var rng = random.new(seed)
+  records = random_records(edit rng, is_recursive: true)
+  limit = rng.between(1, 8)
+  all = all_paths(records)
+  [line] = paths_to_leaf(written(records), limit) else panic("there's one change")
+  listed = line.trim_suffix(" ...").words().map(path => copy path)
+  expect listed.size <= limit and listed[0] == all[0]
+  expect listed == all.filter(path => listed.has(path))
+  if listed.size < all.size { expect line.ends_with(" ...") }
 }
