@@ -68,8 +68,9 @@ type LinkId = Size
 type Place { problems: List<Problem>, links: List<LinkId> }
 type Link { step: Step, to: PlaceId }
 
-// The end of one path, which extends the path of an earlier visit.
-type Visit { place: PlaceId, arrival: Arrival? }
+// The end of one path, which extends the path of an earlier visit. `depth` is the path's length,
+// and `shortcut` is a visit further back on it.
+type Visit { place: PlaceId, arrival: Arrival? = none, depth: Int = 0, shortcut: Size = 0 }
 type Arrival { previous_visit: Size, link: LinkId }
 
 pub fn Breakage.new(comparison: Comparison, take broken: Set<Pair>) -> Breakage {
@@ -211,7 +212,7 @@ fn Breakage.search(self, start: PlaceId, max_paths: MaxPaths) -> Search {
   claim @is_true_search(result, start) and @is_explored(result, result.visits.size)
 
   var search = Search {}, next = 0
-  search.add(Visit { place: start, arrival: none })
+  search.add(Visit { place: start })
   while next < search.visits.size {
     from = search.visits[next].place
     for at, link in @places[from].links {
@@ -221,10 +222,10 @@ fn Breakage.search(self, start: PlaceId, max_paths: MaxPaths) -> Search {
 
       place = @links[link].to
       if search.visits_to.get(place) is some(earlier)
-          and (earlier.size >= max_paths or search.has_followed(next, link)) {
+          and (earlier.size >= max_paths or search.has_followed(next, link, earlier)) {
         _ = search.turned_away.add(place)
       } else {
-        search.add(Visit { place, arrival: Arrival { previous_visit: next, link } })
+        search.add(search.visit_after(next, link, place))
       }
     }
 
@@ -243,7 +244,33 @@ fn Search.add(edit self, visit: Visit) {
   @visits.push(visit)
 }
 
-fn Search.has_followed(self, visit: Size, link: LinkId) -> Bool { @links_to(visit).has(link) }
+// A shortcut goes back one step, or over two shortcuts of equal length and the step after them. So
+// their lengths are 1, 3, 7, 15 and so on, and any visit on a path is a few of them away.
+fn Search.visit_after(self, previous_visit: Size, link: LinkId, place: PlaceId) -> Visit {
+  previous = @visits[previous_visit]
+  middle = @visits[previous.shortcut]
+  are_equal = previous.depth - middle.depth == middle.depth - @visits[middle.shortcut].depth
+  Visit {
+    place,
+    arrival: Arrival { previous_visit, link },
+    depth: previous.depth + 1,
+    shortcut: if are_equal { middle.shortcut } else { previous_visit },
+  }
+}
+
+// Whether the path to `visit` has `link`. Only `suspects`, the visits to the link's place, can have
+// arrived by it, so the walk back takes any shortcut that skips none of them. They're in order.
+fn Search.has_followed(self, visit: Size, link: LinkId, suspects: [Size]) -> Bool {
+  var at = visit
+  while @visits[at].arrival is some(arrival) {
+    if arrival.link == link { return true }
+    next_suspect = suspects[..suspects.partition_point(each => each < at)].last() else return false
+    shortcut = @visits[at].shortcut
+    at = if next_suspect <= shortcut { shortcut } else { arrival.previous_visit }
+  }
+
+  false
+}
 
 fn Search.links_to(self, visit: Size) -> List<LinkId> {
   claim result == @route(visit)
