@@ -36,6 +36,10 @@ test "every name has to lead to a type" {
     == "1:32: the type `B` is only a name for itself"
 }
 
+test "a byte-order mark isn't counted in a mistake's column" {
+  expect error_in("\u{feff}type A = B") == "1:10: the type `B` isn't declared"
+}
+
 test "a recursive type needs a way to end" {
   endless = each(`{ next: B }`, "list(1..) of B", `choice { left: B, right: { inner: B } }`)
   expect error_in("type A = \{ b: B }\ntype B = {endless}")
