@@ -295,6 +295,20 @@ test "a description that's cut off at either end is refused, or means what's lef
   }
 }
 
+fn complaint_about(text: Str) -> Text? {
+  _ = resolve.read(text) catch e { return "{e}" }
+  none
+}
+
+test "a byte-order mark or CR LF changes nothing that's said of a description" {
+  for at in 0..sample.size {
+    for text in [sample[..at], sample[at..]] {
+      expect complaint_about("\u{feff}{text}") == complaint_about(text)
+      expect complaint_about(text.replace("\n", "\r\n")) == complaint_about(text)
+    }
+  }
+}
+
 test "any one slip is refused, or means what it says" {
   set_time_limit(120s)
   stray = each(strays)
