@@ -11,11 +11,12 @@ import ./syntax { Definition, Name, Type }
 type Resolver { source: scan.Scanner, ids: Map<Text, ShapeId> = Map(), shapes: List<Shape> = [] }
 
 // Fails with a scan.ParseError, or with TooDeep.
-pub fn read(text: Str) -> Description {
+pub fn read(contents: Str) -> Description {
   claim if succeeds {
     meaning.is_well_formed(result.shapes) and not result.operations.is_empty()
   }
 
+  text = contents.trim_prefix("\u{feff}")  // Editors don't show a byte-order mark, or count it.
   document = syntax.parse(text)
   var resolver = Resolver { source: scan.new(text) }
   resolver.define(document.definitions)

@@ -36,7 +36,8 @@ test "every name has to lead to a type" {
     == "1:32: the type `B` is only a name for itself"
 }
 
-test "a byte-order mark isn't counted in a mistake's column" {
+test "a byte-order mark is accepted, and isn't counted in a mistake's column" {
+  expect error_in("\u{feff}type A = text\r\n# B\r\n{uses_a}\r\n") == "no error"
   expect error_in("\u{feff}type A = B") == "1:10: the type `B` isn't declared"
 }
 

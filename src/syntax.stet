@@ -54,7 +54,6 @@ pub fn parse(text: Str) -> Document {
 
   var input = scan.new(text, scan.Comments { line: "#" }), document = Document {}
   reject_other_line_ends(input, text)
-  _ = input.eat("\u{feff}")
   while input.skip_to_token() is not none {
     if input.eat_keyword("type", word_bytes) {
       document.definitions.push(parse_definition(edit input))

@@ -41,8 +41,8 @@ test "either limit may be left out" {
   expect type_of(each("text", "text(..)", "text(0..)")) == :simple(:text(Limits { low: 0 }))
 }
 
-test "a byte-order mark and CR LF are accepted" {
-  expect parse("\u{feff}type A = text\r\n# B\r\ntype C = A\r\n").definitions.size == 2
+test "CR LF is accepted" {
+  expect parse("type A = text\r\n# B\r\ntype C = A\r\n").definitions.size == 2
 }
 
 test "a lone CR is refused, so that a comment can't hide the lines after it" {
