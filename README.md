@@ -118,6 +118,8 @@ These are proved of the code around it:
   alarms needs.
 - Given two files to compare, the command exits with 0 or 1 only if it accepted both descriptions,
   and then with 0 just if every operation keeps working. Otherwise it exits with 2 (src/main.stet).
+  The descriptions are read from the whole of the two files that were named, in that order, and
+  what's printed with a 0 or a 1 is the report on their findings.
 
 The proofs cover runs that finish without a panic. The rest is only tested:
 

@@ -30,8 +30,15 @@ const trouble: u8 = 2
 type Trouble { message: Text }
 
 fn load(file: cli.File) -> Description {
+  claim if succeeds { meaning.is_well_formed(result.shapes) }
+
+  // The description is what the whole of this file says.
   claim if succeeds {
-    meaning.is_well_formed(result.shapes) and resolve.read returned _
+    any io.read_text(path, _) returned contents {
+      any resolve.read(source) returned description {
+        path == file.path() and source == contents and identical(result, description)
+      }
+    }
   }
 
   text = io.read_text(file.path()) catch e { fail Trouble { message: "{e.unquoted()}" } }
@@ -58,6 +65,22 @@ fn run(options: Options) -> u8 {
     }
   }
 
+  // What's printed is the report of that same comparison.
+  claim if succeeds {
+    any verdict.check(before, after, max_paths) returned found {
+      (any load(first) returned published {
+        first == options.published and identical(before, published)
+      })
+        and (any load(second) returned proposed {
+          second == options.proposed and identical(after, proposed)
+        })
+        and max_paths == options.max_paths
+        and any report.text(reported, _) returned words {
+          identical(reported, found) and io.printed() == words.bytes
+        }
+    }
+  }
+
   published = load(options.published)
   proposed = load(options.proposed)
   affected = verdict.check(published, proposed, options.max_paths)
@@ -71,6 +94,7 @@ fn run(options: Options) -> u8 {
 
 fn main() -> u8 {
   claim after cli.read(_, _, _, _, _) returned _ { run called }
+  claim before run(given) { last cli.read<Options> returned chosen and given == chosen }
   claim every run(_) returned code { result == code }
   claim if run failed _ { result == 2 }
 
