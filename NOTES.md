@@ -12,6 +12,18 @@ SPEC.md is a short brief. These are the choices that its owner is likeliest to w
   So renaming one gives no finding either.
 - **Does the encoding matter?** None is assumed. A choice that becomes text is breaking in both
   directions, though some encodings would write the two alike.
+- **Should every use of a changed type be listed, however many there are?** The spec says "every
+  place", but paths can be endless, so the report stops at 20 and says that there are more. That
+  leaves out 2 of 22 plain uses. Paths round a recursive type can also use up the limit before a
+  deeper use is reached, even when they lead nowhere and just one path is listed. The alternative is
+  to list a path through every use, which can mean thousands for one change in tangled types.
+- **Should a description need commas, and a mark at its end?** It needs neither. So a missing colon
+  makes `choice { ok Order }` two cases, and a file that's cut off between declarations can still be
+  valid. Either can hide a breaking change. Requiring them would refuse files that are valid today.
+- **How large may a description be?** No size is refused. Each broken operation searches all the
+  broken types that it reaches, so 1,000 operations on 2,000 tangled types take 20 s, or 1.4 s with
+  `--max-paths 1`. Cycles of 80 and 81 types that all differ make 6,480 changes, in a 43 MB report
+  that takes 2 GB. The alternative is to list a shared change once, or to limit the changes listed.
 
 ## Rules that must always hold
 1. If the checker passes an operation, the service still accepts every request that my old client
@@ -38,5 +50,5 @@ SPEC.md is a short brief. These are the choices that its owner is likeliest to w
 - A case that's only a name differs in kind from one that holds something, even `{}`.
 - Where the kind of a value changes, nothing inside it is reported.
 - Operations are reported in their published order, each with its request's findings first.
-- A length's limit has to fit in a signed 64-bit integer.
+- A length's limit has no decimal point, and has to fit in a signed 64-bit integer.
 - Types can be written inside one another 1,000 deep. Named types can nest to any depth.

@@ -26,7 +26,7 @@ prints
     Breaking changes in 2 of 3 operations.
 
 It exits with 0 if nothing breaks, 1 if something does, and 2 if it couldn't tell, such as when a
-description has a mistake in it.
+description has a mistake in it. If it runs out of memory, it exits with 102.
 
 ## Descriptions
 
@@ -92,6 +92,11 @@ to it, shortest first. A path goes through each field of a recursive type only o
 are listed for one change in one message, or N with `--max-paths N`. If that leaves any out, the
 report says so. It never leaves out an operation or a change.
 
+- The shortest path is always listed. With recursive types, the others aren't always the next
+  shortest, and there may be fewer than the limit allows. A higher limit finds the rest.
+- A type that the other description splits into several, or writes out in place, is compared with
+  each of those. They count as separate changes, and as separate fields on a path.
+
 ## What's proved and what's tested
 
 These are proved for any two descriptions, once they've been read. The claims are on `check` in
@@ -128,9 +133,9 @@ The proofs cover runs that finish without a panic. The rest is only tested:
   Damage that leaves a valid description, such as losing its last operation, can't be noticed.
 - That the report prints every finding and path, on generated releases, and its wording, on examples.
 - That paths come shortest first, with none twice, that `--max-paths` is kept to, and that "more
-  paths" is only said when there are some.
+  paths" is only said when there are some. A plain search of generated types has to agree.
 - The whole way from text to findings. A model builds real messages for generated releases, whose
   limits may be negative, fractional or 24 digits long, and validates them. It follows every path
   that's reported, and looks four steps deep for any that's missing.
-- That the checker finishes without a panic. A script runs it on 2,000 types that all lead to each
-  other, and on a chain of 100,000.
+- That the checker finishes, in good time and without a panic. Scripts run it on 2,000 types that
+  all lead to each other, on a chain of 100,000, and on chains of 50,000 that are shared in 16 ways.

@@ -1,8 +1,9 @@
 // Lists the problems inside a broken message, with the paths that lead to each.
 //
 // Shared types can multiply the paths to a problem without bound, and a recursive type makes them
-// endless. So a path never passes through the same field twice, and only the shortest few to each
-// place are kept. The limit never hides a problem, and a finding says if it has more paths.
+// endless. So a path never passes through the same field twice, and only the first few to reach
+// each place are kept. On a cycle, those may be unable to go on, which leaves the places after it
+// with fewer. The limit never hides a problem, and a finding says if it has more paths.
 part findings_proofs
 
 import graph
