@@ -1,4 +1,4 @@
-import extra/ucd/breaks
+import unicode
 
 fn type_of(text: Str) -> Type { parse("type T = {text}").definitions[0].body }
 
@@ -57,14 +57,14 @@ fn type_count(text: Str) -> Size? {
   document.definitions.size
 }
 
-// Unicode's own tables say what a person may see as the end of a line.
+// Unicode's line breaks are all of its white space, apart from spaces and the tab.
 test "a comment never runs past the end of a line, and may hold any other character" {
   set_time_limit(120s)
   var misread = List<Text>()
   for code in 0..=0x10ffff {
     c = Char.of(u32(code)) else continue
-    probe = "{c}a"
-    ends_line = breaks.line_segments(probe).list() is [first, _] and first.break_kind is :mandatory
+    is_white_space = unicode.trim("{c}").is_empty()
+    ends_line = is_white_space and c != '\t' and unicode.category(c) is not :space_separator
     expected: Size? = if c == '\n' { 1 } else if ends_line { none } else { 0 }
     if type_count("# a{c}type A = text") != expected { misread.push(code.hex(4)) }
   }
