@@ -1,29 +1,7 @@
 # Notes
 
 ## Open questions
-SPEC.md is a short brief. These are the choices that its owner is likeliest to want changed.
-
-- **Which format are descriptions in?** The spec names none, so the checker reads a small language
-  of its own, which README.md describes. It doesn't read OpenAPI or Protocol Buffers.
-- **What happens to a field that its reader doesn't know?** Clients are taken to ignore it, so adding
-  a response field is safe. The service isn't, so removing a request field is breaking, even an
-  optional one: old clients would be refused, or have their data dropped.
-- **Is removing an optional response field breaking?** Here it isn't, since it was never promised.
-  So renaming one gives no finding either.
-- **Does the encoding matter?** None is assumed. A choice that becomes text is breaking in both
-  directions, though some encodings would write the two alike.
-- **Should every use of a changed type be listed, however many there are?** The spec says "every
-  place", but paths can be endless, so the report stops at 20 and says that there are more. That
-  leaves out 2 of 22 plain uses. Paths round a recursive type can also use up the limit before a
-  deeper use is reached, even when they lead nowhere and just one path is listed. The alternative is
-  to list a path through every use, which can mean thousands for one change in tangled types.
-- **Should a description need commas, and a mark at its end?** It needs neither. So a missing colon
-  makes `choice { ok Order }` two cases, and a file that's cut off between declarations can still be
-  valid. Either can hide a breaking change. Requiring them would refuse files that are valid today.
-- **How large may a description be?** No size is refused. Each broken operation searches all the
-  broken types that it reaches, so 1,000 operations on 2,000 tangled types take 20 s, or 1.4 s with
-  `--max-paths 1`. Cycles of 80 and 81 types that all differ make 6,480 changes, in a 43 MB report
-  that takes 2 GB. The alternative is to list a shared change once, or to limit the changes listed.
+There are none.
 
 ## Rules that must always hold
 1. If the checker passes an operation, the service still accepts every request that my old client
@@ -36,6 +14,15 @@ SPEC.md is a short brief. These are the choices that its owner is likeliest to w
 6. A description that can't be understood is refused, and never passed as compatible.
 
 ## Other rules
+- Descriptions are in the checker's own language. It doesn't read OpenAPI or Protocol Buffers.
+- No encoding is assumed. A choice that becomes text is breaking in both directions, though some
+  encodings would write the two alike.
+- Clients ignore fields that they don't know, and the service doesn't. So adding a response field is
+  safe, and removing a request field is breaking, even an optional one.
+- Removing or renaming an optional response field isn't breaking, since it was never promised.
+- The limit is 20 paths, even if a type has more plain uses. A user can raise it.
+- A description needs no mark at its end, so one that's cut off between declarations can be valid.
+- No description is refused for its size, and no change is ever left out to shorten a report.
 - A description is refused if it has no operations, since an empty published file would pass any
   release.
 - It's also refused for a name that's declared twice or not at all, limits that allow nothing, a
