@@ -59,6 +59,64 @@ test "a line separator after a comment doesn't hide a removed operation" with sc
   })
 }
 
+test "a missing colon in a choice doesn't hide a break" with scenarios {
+  published_order = """
+    type Order = \{ id: text(..10) }
+    operation get_order \{
+      request: \{}
+      response: choice \{ ok Order, missing }
+    }
+    """
+  with_tool(() => {
+    write_file("old", published_order)
+    write_file("new", published_order.replace("..10", "..12"))
+    expect run_command("old new") == refusal("old:4:25: expected a colon or a comma")
+  })
+}
+
+test "a missing colon is refused after a quoted name, in a type that isn't used" with scenarios {
+  orders = """
+    type Order = \{ id: text }
+    type Unused = choice \{ empty, "some orders": list of Order }
+    operation get_order \{ request: \{}, response: Order }
+    """
+  with_tool(() => {
+    write_file("old", orders)
+    write_file("new", orders.replace(": list", " list"))
+    expect run_command("old new") == refusal("new:2:45: expected a colon or a comma")
+  })
+}
+
+test "commas are optional everywhere else" with scenarios {
+  answers = """
+    type Order = \{ id: text(..10) paid: boolean }
+    type Answer = choice \{
+      missing
+      hidden  # by its buyer
+      busy, ok: Order gone
+      moved
+        : text
+      late }
+    operation get_order \{ request: \{} response: Answer }
+    """
+  with_tool(() => {
+    write_file("old", answers)
+    write_file("new", answers.replace("..10", "..12"))
+    expect run_command("old new") == CommandResult {
+      exit_code: 1,
+      stdout: """
+        operation get_order
+          response<ok>.id
+            The maximum length was 10, and is now 12.
+            Old clients may receive text longer than 10 characters, which they don't expect.
+
+        Breaking changes in 1 of 1 operation.
+
+        """,
+    }
+  })
+}
+
 test "both files have to be named" with scenarios {
   with_tool(() => {
     expect run_command("old").exit_code == 2
