@@ -457,6 +457,18 @@ test "a description is refused just when one of its types has no message" (seed:
   }
 }
 
+// Each declaration is written on one line.
+test "a description that has lost any one colon is refused" (seed: u64) {
+  var rng = random.new(seed)
+  (published, _) = random_release(edit rng)
+  text = written(edit rng, published)
+  for at, byte in text.bytes {
+    if byte == ':' {
+      expect resolve.read(text[..at] + text[at + 1..]) fails scan.ParseError { .. }
+    }
+  }
+}
+
 test "a limit on paths hides no finding, and owns up to the paths that it leaves out" (seed: u64) {
   var rng = random.new(seed)
   (published, proposed) = random_release(edit rng)

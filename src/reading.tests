@@ -18,14 +18,14 @@ fn is_word_char(c: Char) -> Bool { c is 'a'..='z' | 'A'..='Z' | '0'..='9' | '_' 
 
 fn is_word(token: Str) -> Bool { not token.is_empty() and token.chars.all(is_word_char) }
 
-// A token is a word, a quoted name, `..` or any other one character. A word may have a point in it,
-// as a decimal does.
-fn tokens_in(text: Str) -> List<Text> {
-  var tokens = List<Text>()
+// Returns each line's tokens. A token is a word, a quoted name, `..` or any other one character. A
+// word may have a point in it, as a decimal does.
+fn tokens_in(text: Str) -> List<List<Text>> {
+  var lines = List<List<Text>>()
   for line in text.trim_prefix("\u{feff}").replace("\r\n", "\n").split('\n') {
     insist(not line.chars.any(c => c is '\r' | '\u{b}' | '\u{85}' | '\u{2028}' | '\u{2029}'))
     if line.cut('#').1 is some(after_hash) { insist(not after_hash.has('\u{c}')) }
-    var token = ""
+    var tokens = List<Text>(), token = ""
     chars = line.char_list()
     for at, c in chars {
       is_quoted = token.starts_with("\"") and token.count("\"") == 1
@@ -44,16 +44,19 @@ fn tokens_in(text: Str) -> List<Text> {
 
     insist(token.count("\"") != 1)
     tokens.push(token)
+    lines.push(tokens.filter(each => each is not "" | " " | "\t" | "\u{c}"))
   }
 
-  tokens.filter(token => token is not "" | " " | "\t" | "\u{c}")
+  lines
 }
 
 // A use of a type's name has a node of its own, which refers to that name.
 type Node = shape(Shape) | reference(Text)
 
 type Reader {
-  tokens: Deque<Text>,
+  tokens: Deque<Text> = Deque(),
+  // How many tokens are left at the end of each line.
+  line_ends: Set<Size> = Set(),
   nodes: List<Node> = [],
   types: Map<Text, ShapeId> = Map(),
   operations: Map<Text, Operation> = Map(),
@@ -124,7 +127,7 @@ fn Reader.members(edit self, are_cases: Bool) -> Map<Text, Field> {
     insist(holds_something or are_cases)
     shape = if holds_something { @type() } else { @add(:shape(:nothing)) }
     members[name] = Field { shape, is_optional }
-    _ = @eat(",")
+    insist(@eat(",") or holds_something or @tokens.first() == "}" or @line_ends.has(@tokens.size))
   }
 
   members
@@ -209,7 +212,12 @@ fn all_can_end(shapes: [Shape]) -> Bool {
 }
 
 fn read_or_refuse(text: Str) -> Description {
-  var reader = Reader { tokens: Deque.of(tokens_in(text)) }
+  var reader = Reader {}
+  for line in reverse tokens_in(text) {
+    _ = reader.line_ends.add(reader.tokens.size)
+    for token in reverse line { reader.tokens.push_front(token) }
+  }
+
   while not reader.tokens.is_empty() { reader.declaration() }
   shapes = reader.nodes.map(node => reader.shape_of(node))
   insist(all_can_end(shapes) and not reader.operations.is_empty())
@@ -273,7 +281,8 @@ fn expect_same_reading(text: Str) -> Bool {
 const sample = """
   type A = \{ a?: A, "b #": list(1..20) of B } # c
   type B = C
-  type C = choice \{ d e: A, f: boolean }
+  type C = choice \{ d, e: A f: boolean k
+    l }
   type D = \{ g: number(-0.5..1.50), h: text(..3) }
   operation i \{ request: A, response: D }
   operation j \{ response: integer(-2..) request: \{} }

@@ -89,6 +89,21 @@ test "a mistake is reported with its position" {
   expect error_in("type A = {"list of ".repeat(5000)}text") == "too deep"
 }
 
+test "two cases need a comma just when the first holds nothing, and they share a line" {
+  first = each("a", `"a b"`, `"a:#"`, "a: text", `a: choice { z }`, "a\n: B")
+  gap = each(" ", "\t", "\u{c}", ",", " , ", "\n", "\r\n", " # c, d\n", "\n, ")
+  second = each("c", "C", "9", "-c", `"é"`, `""`, "c: text", "c\n: text", "list")
+  before = "type A = choice \{{each("", "y, ", "y\n", "y: text ")}{first}{gap}"
+  holds_nothing = not first.contains(": ")
+  if holds_nothing and not gap.has(',') and not gap.has('\n') {
+    lines = before.lines()
+    position = "{lines.size}:{lines[lines.size - 1].size + 1}"
+    expect error_in("{before}{second}}") == "{position}: expected a colon or a comma"
+  } else {
+    expect error_in("{before}{second}}") == "no error"
+  }
+}
+
 test "limits have to make sense" {
   expect error_in("type A = integer(2..1)") == "1:18: the low limit is above the high one"
   expect error_in("type A = integer(0.5..)") == "1:18: expected a whole number"
