@@ -12,6 +12,8 @@ There are none.
 4. There are no false alarms: for each finding, some message really goes wrong at that path.
 5. Reordering fields, or renaming a shared type without changing its shape, gives no findings.
 6. A description that can't be understood is refused, and never passed as compatible.
+7. A choice in which a case that holds nothing runs straight into another on the same line is
+   refused, and never passed as compatible.
 
 ## Other rules
 - Descriptions are in the checker's own language. It doesn't read OpenAPI or Protocol Buffers.

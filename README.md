@@ -32,7 +32,7 @@ description has a mistake in it. If it runs out of memory, it exits with 102.
 
 A description is a UTF-8 file of types and operations, in any order.
 
-    # A comment runs to the end of the line. Commas are optional.
+    # A comment runs to the end of the line.
     type Comment = {
       body: text(1..500)
       score?: number(0..4.5)
@@ -59,6 +59,10 @@ Limits such as `(1..100)`, `(0..)` or `(..9.99)` can follow `integer` and `numbe
 `list` to limit the length. Both ends are included. Numbers are plain decimals of any size, and are
 compared exactly. A name is made of ASCII letters, digits, `_` and `-`. A field, a case or an
 operation can have any other printable name in double quotes, with no escapes.
+
+Commas are optional, except between a case that holds nothing and another case on the same line. So
+`choice { ok Order }` is refused, where `ok: Order` was probably meant. That can't catch a colon
+that's missing at the end of a line: `ok` on one line and `Order` on the next are two cases.
 
 ## What's breaking
 

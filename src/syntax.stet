@@ -168,6 +168,7 @@ fn parse_members(edit input: Scanner, kind: MemberKind) -> List<Member> {
     if input.eat_token(":") {
       members.push(Member { name, holds: parse_type(edit input), is_optional })
     } else if kind is :case {
+      reject_run_on(edit input, name)
       members.push(Member { name, holds: :simple(:nothing) })
     } else {
       fail input.error("expected `:` and the field's type")
@@ -178,6 +179,14 @@ fn parse_members(edit input: Scanner, kind: MemberKind) -> List<Member> {
 
   reject_repeats(input, kind.name, members.map(member => member.name))
   members
+}
+
+// Without this, `ok Order` for `ok: Order` would be two cases, and a change to Order would pass.
+fn reject_run_on(edit input: Scanner, empty_case: Name) {
+  is_at_name = input.skip_to_token() is some(next) and (next == '"' or word_bytes.has(next))
+  if is_at_name and not input.text_since(empty_case.at).has('\n') {
+    fail input.error("expected a colon or a comma")
+  }
 }
 
 fn reject_repeats(input: Scanner, kind: Str, names: [Name]) {

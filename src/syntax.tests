@@ -95,7 +95,9 @@ test "two cases need a comma just when the first holds nothing, and they share a
   second = each("c", "C", "9", "-c", `"é"`, `""`, "c: text", "c\n: text", "list")
   before = "type A = choice \{{each("", "y, ", "y\n", "y: text ")}{first}{gap}"
   holds_nothing = not first.contains(": ")
-  if holds_nothing and not gap.has(',') and not gap.has('\n') {
+  if first.has('#') and gap == "\u{c}" {
+    expect error_in("{before}{second}}").ends_with("a line has to end with LF or CR LF")
+  } else if holds_nothing and not gap.has(',') and not gap.has('\n') {
     lines = before.lines()
     position = "{lines.size}:{lines[lines.size - 1].size + 1}"
     expect error_in("{before}{second}}") == "{position}: expected a colon or a comma"
