@@ -34,6 +34,99 @@ test "--max-paths limits the paths to each change" with scenarios {
   })
 }
 
+// Runs the tool on a description, and on a copy with `limits` replaced by `new_limits`.
+fn run_on_change(text: Str, limits: Str, new_limits: Str, options: Str = "") -> CommandResult {
+  write_file("old", text)
+  write_file("new", text.replace(limits, new_limits))
+  run_command("old new {options}")
+}
+
+fn one_broken(operation: Str, findings: Str) -> CommandResult {
+  CommandResult {
+    exit_code: 1,
+    stdout: "operation {operation}\n{findings}\nBreaking changes in 1 of 1 operation.\n",
+  }
+}
+
+// The lines of a finding that has more paths than these.
+fn some_paths(paths: [Text], change: Str, consequence: Str) -> Text {
+  paths.map(path => "  {path}\n").join("")
+    + "  ... and more paths, through shared or recursive types\n"
+    + "    {change}\n    {consequence}\n"
+}
+
+fn longer_postcode(paths: [Text]) -> Text {
+  some_paths(
+    paths,
+    "The maximum length was 10, and is now 12.",
+    "Old clients may receive text longer than 10 characters, which they don't expect.",
+  )
+}
+
+test "paths round a recursive type don't crowd out a deeper use of it" with scenarios {
+  ways_back = List.filled_by(19, at => "back{at + 1}?: P").join(", ")
+  text = "type Q = \{ v: text(..10), {ways_back} }" + `
+    type P = { q: Q }
+    operation save { request: { near: P, far: { a: { b: { c: P } } } }, response: {} }
+    `
+  with_tool(() => {
+    finding = some_paths(
+      ["request.near.q.v", "request.far.a.b.c.q.v"],
+      "The maximum length was 10, and is now 8.",
+      "Old clients may send text longer than 8 characters, which the service will refuse.",
+    )
+    expect run_on_change(text, "..10", "..8") == one_broken("save", finding)
+  })
+}
+
+test "a low limit is filled with paths through choices and lists" with scenarios {
+  text = `
+    type Customer = { profile: Profile }
+    type Profile = { postcode: text(..10), referrer?: Customer }
+    operation get_order {
+      request: {}
+      response: {
+        buyer: Customer
+        status: choice { pending, shipped: { parcels: list of { to: Customer } } }
+      }
+    }
+    `
+  paths: List<Text> = [
+    "response.buyer.profile.postcode", "response.status<shipped>.parcels[].to.profile.postcode",
+  ]
+  limit = each(1, 2)
+  with_tool(() => {
+    expect run_on_change(text, "..10", "..12", "--max-paths {limit}")
+      == one_broken("get_order", longer_postcode(paths[..limit]))
+  })
+}
+
+test "every use is listed on both sides, when the limit has room for them" with scenarios {
+  text = `
+    type Customer = { profile: Profile }
+    type Profile = {
+      postcode: text(1..10), referrer?: Customer, partner?: Customer, manager?: Customer
+    }
+    type Order = {
+      buyer: Customer
+      gift?: { lines: list of { to: Customer } }
+      return?: { boxes: list of { label: { from: Customer } } }
+    }
+    operation save_order { request: Order, response: Order }
+    `
+  uses: List<Text> = ["buyer", "gift.lines[].to", "return.boxes[].label.from"]
+  with_tool(() => {
+    requests = some_paths(
+      uses.map(path => "request.{path}.profile.postcode"),
+      "The minimum length was 1, and is now 2.",
+      "Old clients may send text shorter than 2 characters, which the service will refuse.",
+    )
+    responses = longer_postcode(uses.map(path => "response.{path}.profile.postcode"))
+    expect run_on_change(text, "1..10", "2..12", "--max-paths 4")
+      == one_broken("save_order", requests + responses)
+  })
+}
+
 test "a description that can't be read is refused, in either position" with scenarios {
   arguments = each("bad new", "old bad")
   with_tool(() => {
