@@ -1,14 +1,19 @@
 import random { Rng }
 import ./resolve
 
-// Returns a line of paths for each finding in a request of type T, after the type Leaf has changed.
-fn paths_to_leaf(types: Str, max_paths: MaxPaths = 20) -> List<Text> {
-  rest = types + ` operation put { request: T, response: {} }`
-  published = resolve.read("type Leaf = text {rest}")
-  proposed = resolve.read("type Leaf = boolean {rest}")
+// Returns the findings in a request of type T.
+fn findings_in(types: Str, new_types: Str, max_paths: MaxPaths) -> List<Finding> {
+  operation = ` operation put { request: T, response: {} }`
+  published = resolve.read(types + operation)
+  proposed = resolve.read(new_types + operation)
   root = comparison.root(:request, published.operations["put"], proposed.operations["put"])
   requests = Comparison(:request, published, proposed)
-  Breakage(requests, requests.broken_pairs([root])).findings(root, max_paths).map(finding => {
+  Breakage(requests, requests.broken_pairs([root])).findings(root, max_paths)
+}
+
+// Returns a line of paths for each finding, after the type Leaf has changed.
+fn paths_to_leaf(types: Str, max_paths: MaxPaths = 20) -> List<Text> {
+  findings_in("type Leaf = text {types}", "type Leaf = boolean {types}", max_paths).map(finding => {
     paths = finding.paths.map(path => path.map(spell).join(".")).join(" ")
     if finding.has_more_paths { "{paths} ..." } else { paths }
   })
@@ -81,12 +86,12 @@ fn written(records: [Fields]) -> Text {
   types
 }
 
-// Tries every path that passes no field twice. Returns those that reach the leaf, shortest first.
-fn all_paths(records: [Fields]) -> List<Text> {
+// Tries every path that passes no field twice. Returns those that reach `goal`, shortest first.
+fn all_paths(records: [Fields], goal: Size) -> List<Text> {
   var paths = List<Text>(), waiting = Deque<(Size, List<(Size, Text)>)>()
   waiting.push_back((0, []))
   while waiting.pop_front() is some((id, passed)) {
-    if id == records.size { paths.push(passed.map(((_, name)) => copy name).join(".")) }
+    if id == goal { paths.push(passed.map(((_, name)) => copy name).join(".")) }
     for (name, to) in records.get(id) else [] {
       if not passed.has((id, name)) { waiting.push_back((to, passed + [(id, name)])) }
     }
@@ -99,7 +104,7 @@ test "with room for them, the paths are just those that pass no field twice" (se
   var rng = random.new(seed)
   records = random_records(edit rng, is_recursive: true)
   [line] = paths_to_leaf(written(records), 1_000_000) else panic("there's one change")
-  expect line.trim_suffix(" ...") == all_paths(records).join(" ")
+  expect line.trim_suffix(" ...") == all_paths(records, records.size).join(" ")
 }
 
 test "without recursion, a limit keeps just the shortest paths, and says if there are more" (
@@ -108,21 +113,76 @@ test "without recursion, a limit keeps just the shortest paths, and says if ther
   var rng = random.new(seed)
   records = random_records(edit rng, is_recursive: false)
   limit = rng.between(1, 8)
-  all = all_paths(records)
+  all = all_paths(records, records.size)
   more = if all.size > limit { " ..." } else { "" }
   expect paths_to_leaf(written(records), limit) == [all.first_items(limit).join(" ") + more]
 }
 
-test "with recursion, a limit keeps the shortest path, and some of the others in order" (
+test "with recursion, a limit keeps the shortest path, and as many others as fit, in order" (
   seed: u64,
 ) {
   var rng = random.new(seed)
   records = random_records(edit rng, is_recursive: true)
   limit = rng.between(1, 8)
-  all = all_paths(records)
+  all = all_paths(records, records.size)
   [line] = paths_to_leaf(written(records), limit) else panic("there's one change")
   listed = line.trim_suffix(" ...").words().map(path => copy path)
-  expect listed.size <= limit and listed[0] == all[0]
+  expect listed.size == min(limit, all.size) and listed[0] == all[0]
   expect listed == all.filter(path => listed.has(path))
   if listed.size < all.size { expect line.ends_with(" ...") }
+}
+
+// A few records with up to ten fields between them, which lead anywhere.
+fn random_tangle(edit rng: Rng) -> List<Fields> {
+  var records: List<Fields> = List.filled(rng.between(2, 7), [])
+  for at in 0..rng.between(1, 10) {
+    records[min(at, rng.below(records.size))].push(("f{at}", rng.below(records.size)))
+  }
+
+  records
+}
+
+// Whether more than `count` paths reach `goal`, if they may pass a field any number of times. A
+// cycle on the way adds at least one in each `records.size` steps.
+fn has_more_paths_than(records: [Fields], goal: Size, count: Int) -> Bool {
+  var ending_at = List.filled_by(records.size, id => if id == 0 { 1 } else { 0 }), total = 0
+  for _ in 0..(count + 2) * records.size {
+    total += ending_at[goal]
+    var next = List.filled(records.size, 0)
+    for id, fields in records {
+      for (_, to) in fields { next[to] = min(next[to] + ending_at[id], count + 1) }
+    }
+
+    ending_at = next
+  }
+
+  total > count
+}
+
+// Each change is to a record, so a path may pass through it, and through the other changes.
+test "each change in a tangle has as many paths as fit, and says just when there are more" (
+  seed: u64,
+) {
+  var rng = random.new(seed)
+  records = random_tangle(edit rng)
+  changed = List.filled_by(records.size, id => id).filter(_ => rng.chance(0.7))
+  before = "type Leaf = text {written(records)}"
+  var after = copy before
+  for id in changed {
+    after = after.replace("T{id} = \{", "T{id} = \{ new{id}: text")
+  }
+
+  paths_to = List.filled_by(records.size, id => all_paths(records, id))
+  for limit in [1, 2, 3, 4, 6, 20] {
+    found = findings_in(before, after, limit)
+    expect found.size == changed.count(id => not paths_to[id].is_empty())
+    for id in changed {
+      all = paths_to[id]
+      finding = found.first_where(each => each.problem == :absent_field("new{id}")) else continue
+      listed = finding.paths.map(path => path.map(spell).join("."))
+      expect listed.size == min(limit, all.size) and listed[0] == all[0]
+      expect listed == all.filter(path => listed.has(path))
+      expect finding.has_more_paths == has_more_paths_than(records, id, listed.size)
+    }
+  }
 }
