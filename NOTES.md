@@ -1,7 +1,10 @@
 # Notes
 
 ## Open questions
-There are none.
+- **Do a case and a list's item count as fields, in "passes no field twice"?** Here they do, since
+  `type A = list of A` would otherwise have endless such paths. It shows when a recursive type uses
+  a named list twice. With `T = { v: text, a?: L, b?: L }` and `L = list of T`, the path `a[].b[].v`
+  passes L's item twice, so it's left to the line about more paths.
 
 ## Rules that must always hold
 1. If the checker passes an operation, the service still accepts every request that my old client
@@ -14,6 +17,8 @@ There are none.
 6. A description that can't be understood is refused, and never passed as compatible.
 7. A choice in which a case that holds nothing runs straight into another on the same line is
    refused, and never passed as compatible.
+8. If a finding lists fewer paths than the limit, it lists every path to that change that passes no
+   field twice.
 
 ## Other rules
 - Descriptions are in the checker's own language. It doesn't read OpenAPI or Protocol Buffers.

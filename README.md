@@ -96,8 +96,10 @@ to it, shortest first. A path goes through each field of a recursive type only o
 are listed for one change in one message, or N with `--max-paths N`. If that leaves any out, the
 report says so. It never leaves out an operation or a change.
 
-- The shortest path is always listed. With recursive types, the others aren't always the next
-  shortest, and there may be fewer than the limit allows. A higher limit finds the rest.
+- Of the paths that pass no field twice, a finding lists as many as the limit allows, or all of them
+  if there are fewer. A choice's case and a list's item count as fields here.
+- The shortest path is always listed. If there are more than fit, and types are recursive, the
+  others aren't always the next shortest.
 - A type that the other description splits into several, or writes out in place, is compared with
   each of those. They count as separate changes, and as separate fields on a path.
 
@@ -136,8 +138,9 @@ The proofs cover runs that finish without a panic. The rest is only tested:
   other text is refused. A second, plain reader has to agree on thousands of damaged descriptions.
   Damage that leaves a valid description, such as losing its last operation, can't be noticed.
 - That the report prints every finding and path, on generated releases, and its wording, on examples.
-- That paths come shortest first, with none twice, that `--max-paths` is kept to, and that "more
-  paths" is only said when there are some. A plain search of generated types has to agree.
+- That paths come shortest first, with none twice, that as many are listed as `--max-paths` allows,
+  and that "more paths" is only said when there are some. A plain search of generated types has to
+  agree.
 - The whole way from text to findings. A model builds real messages for generated releases, whose
   limits may be negative, fractional or 24 digits long, and validates them. It follows every path
   that's reported, and looks four steps deep for any that's missing.

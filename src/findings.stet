@@ -1,10 +1,11 @@
 // Lists the problems inside a broken message, with the paths that lead to each.
 //
 // Shared types can multiply the paths to a problem without bound, and a recursive type makes them
-// endless. So a path never passes through the same field twice, and only the first few to reach
-// each place are kept. On a cycle, those may be unable to go on, which leaves the places after it
-// with fewer. The limit never hides a problem, and a finding says if it has more paths.
-part findings_proofs
+// endless. So a path never passes through the same field twice, and one search keeps only the first
+// few to reach each place. On a cycle, those may be unable to go on, so a place that's left with
+// fewer gets a search of its own, in detours.stet. The limit never hides a problem, and a finding
+// says if it has more paths.
+part detours, findings_proofs
 
 import graph
 import ./comparison { Comparison, Route }
@@ -59,15 +60,17 @@ pub type Breakage {
   pub readonly broken: Set<Pair>,
   places: List<Place>,
   links: List<Link>,
+  entrances: List<List<LinkId>>,  // The links that lead to each place.
 }
   claim @places.size == @broken.size and are_places_of(@comparison, @broken, @links, @places)
+  claim are_exits_of(@places, @links) and are_entrances_of(@places.size, @links, @entrances)
 
 // A position in `places` or `links`.
 type PlaceId = Size
 type LinkId = Size
 
 type Place { problems: List<Problem>, links: List<LinkId> }
-type Link { step: Step, to: PlaceId }
+type Link { from: PlaceId, step: Step, to: PlaceId }
 
 // The end of one path, which extends the path of an earlier visit. `depth` is the path's length,
 // and `shortcut` is a visit further back on it.
@@ -80,23 +83,28 @@ pub fn Breakage.new(comparison: Comparison, take broken: Set<Pair>) -> Breakage 
   var places = List<Place>(), links = List<Link>()
   for at, pair in broken.keys() {
     invariant places.size == at and are_places_of(comparison, broken, links, places)
+    invariant are_exits_of(places, links)
 
-    ids = add_links(comparison, broken, pair, edit links)
+    ids = add_links(comparison, broken, at, pair, edit links)
     places.push(Place { problems: comparison.problems(pair), links: ids })
   }
 
-  Breakage { comparison, broken, places, links }
+  entrances = entrances_of(places.size, links)
+  Breakage { comparison, broken, places, links, entrances }
 }
 
-// Adds a link to each broken part of `pair`, and returns their ids.
+// Adds a link to each broken part of `pair`, whose place is `from`, and returns their ids.
 fn add_links(
   comparison: Comparison,
   broken: Set<Pair>,
+  from: PlaceId,
   pair: Pair,
   edit links: List<Link>,
 ) -> List<LinkId> {
   claim (old links).is_prefix_of(links)
   claim are_links_from(comparison, broken, links, pair, result)
+  claim every id in result { links[id].from == from }
+  claim every id in old links.size..links.size { result.has(id) }
 
   var ids = List<LinkId>()
   parts = comparison.parts(pair)
@@ -107,7 +115,7 @@ fn add_links(
 
     to = broken.position(part.pair) else continue
     ids.push(links.size)
-    links.push(Link { step: part.step, to })
+    links.push(Link { from, step: part.step, to })
   }
 
   ids
@@ -123,26 +131,34 @@ pub fn Breakage.findings(self, root: Pair, max_paths: MaxPaths) -> List<Finding>
   start = @broken.position(root) else return []
   search = @search(start, max_paths)
   has_more_paths = @places_below(search.turned_away.keys())
+  full = search.turned_away.keys().filter(id => search.visits_to[id].size >= max_paths)
+  crowded = @places_below(full)
   var findings = List<Finding>()
-  for id, visits in search.visits_to {
+  for id, _ in search.visits_to {
     invariant every done, _ in search.visits_to {
       _rest.has(done)
         or (done < @places.size and every problem in @places[done].problems {
-          @is_reported(search, has_more_paths, done, problem, findings)
+          @is_reported(search, start, has_more_paths, done, problem, findings)
         })
     }
 
+    if @places[id].problems.is_empty() { continue }
+    routes = @routes_to(search, start, id, crowded.has(id), max_paths)
     added = @places[id].problems.map(problem => Finding {
       side: @comparison.side,
       problem,
-      paths: visits.map(visit => @path_to(search, visit)),
+      paths: routes.map(route => @path_along(route)),
       has_more_paths: has_more_paths.has(id),
     })
 
-    prove every finding in added { @is_finding_at(search, has_more_paths, id, finding) }
-    prove every finding in added { finding.is_true(@comparison, root) } by {
-      finding_is_true(self, search, start, has_more_paths, id, finding)
+    prove every route in routes {
+      @comparison.follow(root, @steps(route)) == @broken.keys()[id]
+    } by {
+      route_is_path(self, start, route, id)
     }
+
+    prove every finding in added { @is_finding_at(search, start, has_more_paths, id, finding) }
+    prove every finding in added { finding.is_true(@comparison, root) }
 
     findings.append(added)
   }
@@ -160,6 +176,34 @@ pub fn Breakage.findings(self, root: Pair, max_paths: MaxPaths) -> List<Finding>
   }
 
   findings
+}
+
+// `is_crowded` says whether `goal` is below a place at which the limit cut a path off. If it isn't,
+// the search has missed nothing.
+fn Breakage.routes_to(
+  self,
+  search: Search,
+  start: PlaceId,
+  goal: PlaceId,
+  is_crowded: Bool,
+  max_paths: MaxPaths,
+) -> List<List<LinkId>> {
+  proved require @is_true_search(search, start), search.visits_to.has(goal)
+  claim every route in result { @is_route(start, route, goal) }
+  claim every visit in search.visits_to[goal] {
+    any route in result { route == search.route(visit) }
+  }
+
+  prove every visit in search.visits_to[goal] { @is_route(start, search.route(visit), goal) } by {
+    visit_ends_its_route(self, search, start, visit)
+  }
+
+  routes = search.visits_to[goal].map(visit => search.links_to(visit))
+  if is_crowded and routes.size < max_paths {
+    @with_detours(start, goal, routes, max_paths)
+  } else {
+    routes
+  }
 }
 
 // Returns `starts` and all the places that they lead to.
@@ -186,10 +230,10 @@ fn Breakage.next_places(self, id: PlaceId) -> List<PlaceId> {
   @places[id].links.map(link => @links[link].to)
 }
 
-fn Breakage.path_to(self, search: Search, visit: Size) -> List<Step> {
-  claim result == @steps(search.route(visit))
+fn Breakage.path_along(self, route: [LinkId]) -> List<Step> {
+  claim result == @steps(route)
 
-  search.links_to(visit).map(link => @links[link].step)
+  route.map(link => @links[link].step)
 }
 
 type Search {

@@ -45,6 +45,46 @@ spec fn are_places_of(
   }
 }
 
+spec fn Breakage.leaves(self, from: PlaceId, link: LinkId) -> Bool {
+  link < @links.size and @links[link].from == from
+}
+
+// Where a route has got to after `count` links.
+spec fn Breakage.place_at(self, start: PlaceId, route: [LinkId], count: Int) -> PlaceId {
+  link = route.get(count - 1) else return start
+  @links.get(link)?.to else start
+}
+
+spec fn Breakage.is_route(self, start: PlaceId, route: [LinkId], goal: PlaceId) -> Bool {
+  @place_at(start, route, route.size) == goal
+    and every at, link in route { @leaves(@place_at(start, route, at), link) }
+}
+
+// Whether each place lists just the links that leave it.
+spec fn are_exits_of(places: [Place], links: [Link]) -> Bool {
+  (every id, link in links { link.from < places.size and places[link.from].links.has(id) })
+    and every from, place in places {
+      every id in place.links { id < links.size and links[id].from == from }
+    }
+}
+
+spec fn are_entrances_of(place_count: Int, links: [Link], entrances: [List<LinkId>]) -> Bool {
+  entrances.size == place_count
+    and (every id, link in links { link.to < place_count and entrances[link.to].has(id) })
+}
+
+spec fn Breakage.is_true_approach(self, approach: Approach, goal: PlaceId) -> Bool {
+  approach.goal == goal
+    and approach.onward.size == @places.size
+    and every from, onward in approach.onward {
+      if onward is some(link) { @leaves(from, link) and approach.arrives(@links[link].to) }
+    }
+}
+
+spec fn Approach.arrives(self, place: PlaceId) -> Bool {
+  place == @goal or (place < @onward.size and @onward[place] is not none)
+}
+
 spec fn Search.route(self, visit: Size) -> [LinkId] {
   decreases visit
 
@@ -100,17 +140,29 @@ spec fn Breakage.is_passed_on(self, id: PlaceId, marked: [PlaceId]) -> Bool {
   }
 }
 
-proof fn visit_ends_its_path(breakage: Breakage, search: Search, start: PlaceId, at: Size) {
+proof fn visit_ends_its_route(breakage: Breakage, search: Search, start: PlaceId, at: Size) {
   require breakage.is_true_search(search, start), at < search.visits.size
-  claim breakage.comparison.follow(breakage.broken.keys()[start], breakage.steps(search.route(at)))
-    == breakage.broken.keys()[search.visits[at].place]
+  claim breakage.is_route(start, search.route(at), search.visits[at].place)
   decreases at
 
   if search.visits[at].arrival is some(arrival) {
-    earlier = breakage.steps(search.route(arrival.previous_visit))
-    step = breakage.links[arrival.link].step
-    visit_ends_its_path(breakage, search, start, arrival.previous_visit)
-    prove breakage.steps(search.route(at)) == earlier + [step]
+    visit_ends_its_route(breakage, search, start, arrival.previous_visit)
+  }
+}
+
+proof fn route_is_path(breakage: Breakage, start: PlaceId, route: [LinkId], goal: PlaceId) {
+  require breakage.is_route(start, route, goal), start < breakage.places.size
+  claim goal < breakage.places.size
+    and breakage.comparison.follow(breakage.broken.keys()[start], breakage.steps(route))
+      == breakage.broken.keys()[goal]
+  decreases route.size
+
+  if route.last() is some(link) {
+    last = route.size - 1
+    earlier = breakage.steps(route[..last])
+    step = breakage.links[link].step
+    route_is_path(breakage, start, route[..last], breakage.place_at(start, route, last))
+    prove breakage.steps(route) == earlier + [step]
     comparison.follow_further(breakage.comparison, breakage.broken.keys()[start], earlier, step)
   }
 }
@@ -200,56 +252,36 @@ proof fn path_has_a_visit(
   }
 }
 
-// Whether `finding` is the one that the search gives for a problem at the place `id`.
+// Whether `finding` is about the place `id`, and has all the paths that the search found to it.
 spec fn Breakage.is_finding_at(
   self,
-  search: Search,
-  marked: Set<PlaceId>,
-  id: PlaceId,
-  finding: Finding,
-) -> Bool {
-  search.visits_to.get(id) is some(visits)
-    and @places.get(id) is some(place)
-    and finding.side == @comparison.side
-    and place.problems.has(finding.problem)
-    and finding.has_more_paths == marked.has(id)
-    and finding.paths.size == visits.size
-    and every at, visit in visits { finding.paths[at] == @steps(search.route(visit)) }
-}
-
-proof fn finding_is_true(
-  breakage: Breakage,
   search: Search,
   start: PlaceId,
   marked: Set<PlaceId>,
   id: PlaceId,
   finding: Finding,
-) {
-  require breakage.is_true_search(search, start),
-    breakage.is_finding_at(search, marked, id, finding)
-  claim finding.is_about(
-    breakage.comparison,
-    breakage.broken.keys()[start],
-    breakage.broken.keys()[id],
-  )
-
-  prove every at, path in finding.paths {
-    breakage.comparison.follow(breakage.broken.keys()[start], path) == breakage.broken.keys()[id]
-  } by {
-    visit_ends_its_path(breakage, search, start, search.visits_to[id][at])
-  }
+) -> Bool {
+  search.visits_to.get(id) is some(visits)
+    and @broken.keys().get(start) is some(root)
+    and @broken.keys().get(id) is some(pair)
+    and finding.is_about(@comparison, root, pair)
+    and finding.has_more_paths == marked.has(id)
+    and every visit in visits {
+      any path in finding.paths { path == @steps(search.route(visit)) }
+    }
 }
 
 spec fn Breakage.is_reported(
   self,
   search: Search,
+  start: PlaceId,
   marked: Set<PlaceId>,
   id: PlaceId,
   problem: Problem,
   found: [Finding],
 ) -> Bool {
   any finding in found {
-    finding.problem == problem and @is_finding_at(search, marked, id, finding)
+    finding.problem == problem and @is_finding_at(search, start, marked, id, finding)
   }
 }
 
@@ -268,7 +300,7 @@ proof fn problem_is_reported(
   require breakage.comparison.is_covered(root, breakage.broken)
   require every id, _ in search.visits_to {
     id < breakage.places.size and every each in breakage.places[id].problems {
-      breakage.is_reported(search, marked, id, each, found)
+      breakage.is_reported(search, start, marked, id, each, found)
     }
   }
 
@@ -284,13 +316,13 @@ proof fn problem_is_reported(
       }
     } by {
       id = search.visits[at].place
-      prove breakage.is_reported(search, marked, id, problem, found)
+      prove breakage.is_reported(search, start, marked, id, problem, found)
       prove every finding in found {
-        if finding.problem == problem and breakage.is_finding_at(search, marked, id, finding) {
+        if finding.problem == problem
+            and breakage.is_finding_at(search, start, marked, id, finding) {
           finding.covers(breakage.comparison, root, route, problem)
         }
       } by {
-        finding_is_true(breakage, search, start, marked, id, finding)
         prove search.visits_to[id].has(at)
       }
     }

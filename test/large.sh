@@ -66,6 +66,26 @@ ladder boolean > new
 expect_breaking
 expect_lines 20 '^  response'
 
+# Paths round P use up the limit there, before its far use. Below it are $2 changed types that lead
+# back to it, and a chain of $3 types with a change at the bottom.
+crowded() {
+  awk -v limit="$1" -v width="$2" -v depth="$3" 'BEGIN {
+    printf "type P = { q: Q }\ntype Q = { chain: T0"
+    for (i = 0; i < width; i++) printf ", b%d?: B%d", i, i
+    print " }"
+    for (i = 0; i < width; i++) printf "type B%d = { v: text(..%d), back?: P }\n", i, limit
+    for (i = 0; i < depth; i++) printf "type T%d = { a: T%d }\n", i, i + 1
+    printf "type T%d = text(..%d)\n", depth, limit
+    print "operation save { request: { near: P, far: { a: { b: { c: { d: P } } } } }, response: {} }"
+  }'
+}
+
+crowded 10 2000 100000 > old
+crowded 5 2000 100000 > new
+expect_breaking
+expect_lines 2001 '^  request\.near\.'
+expect_lines 2001 '^  request\.far\.'
+
 # The deepest nesting that can be written without names.
 nest() {
   awk -v leaf="$1" 'BEGIN {
