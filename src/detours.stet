@@ -28,17 +28,19 @@ fn Breakage.with_detours(
   known: [List<LinkId>],
   max_paths: MaxPaths,
 ) -> List<List<LinkId>> {
-  proved require every route in known { @is_route(start, route, goal) }
-  claim every route in result { @is_route(start, route, goal) }
-  claim every route in known { result.has(route) }
+  proved require @are_routes(start, known, goal)
+  proved require known.size > 0 and @is_branch(start, known[0], 0, goal)
+  claim @are_routes(start, result, goal) and every route in known { result.has(route) }
+  claim result.size >= max_paths or @has_trails(start, goal, [], result, [])
 
   var found = Set.of(known)
-  var branches = List.filled(1, Branch { route: known[0], fixed: 0 })
+  var branches: List<Branch> = [Branch { route: known[0], fixed: 0 }]
   var next = 0
   while found.size < max_paths and next < branches.size {
-    invariant every route in found { @is_route(start, route, goal) }
-    invariant every branch in branches { @is_route(start, branch.route, goal) }
-    invariant every route in known { found.has(route) }
+    invariant @are_found(start, branches, goal, found) and every route in known { found.has(route) }
+    invariant 0 <= next <= branches.size
+    invariant found.size >= max_paths
+      or @has_trails(start, goal, [], found.keys(), branches[next..])
 
     forks = @forks(start, goal, branches[next], edit found, max_paths)
     branches.append(forks)
@@ -58,36 +60,47 @@ fn Breakage.forks(
   edit found: Set<List<LinkId>>,
   max_paths: MaxPaths,
 ) -> List<Branch> {
-  proved require @is_route(start, branch.route, goal)
-  proved require every route in found { @is_route(start, route, goal) }
-  claim every route in found { @is_route(start, route, goal) }
-  claim every route in old found { found.has(route) }
-  claim every fork in result { @is_route(start, fork.route, goal) }
+  proved require @are_found(start, [branch], goal, found)
+  claim @are_found(start, result, goal, found) and every route in old found { found.has(route) }
+  claim found.size >= max_paths
+    or @has_trails(start, goal, branch.route[..branch.fixed], [branch.route], result)
 
   route = branch.route
   var forks = List<Branch>(), approach = @approach(goal, route)
   for at in reverse branch.fixed..route.size + 1 {
-    from = if at == 0 { start } else { @links[route[at - 1]].to }
+    invariant @is_true_approach(approach, goal) and @is_widest(approach, [])
+    invariant approach.closes_only(route, at) and @are_found(start, forks, goal, found)
+    invariant at > route.size or @has_trails(start, goal, route[..at], [route], forks)
+
     if route.get(at) is some(link) {
       approach.is_closed[link] = false
       @widen(edit approach, [link])
     }
 
-    for turn in @places[from].links {
-      if turn != route.get(at) and approach.can_take(turn, @links[turn].to) {
-        detour = route[..at] + [turn] + @way_from(@links[turn].to, approach)
-        found.add(detour)
-        if found.size >= max_paths { return forks }
-        forks.push(Branch { route: detour, fixed: at + 1 })
-      }
+    from = if at == 0 { start } else { @links[route[at - 1]].to }
+    turns = @places[from].links.filter(turn => turn != route.get(at) and @can_take(turn, approach))
+    for done, turn in turns {
+      invariant @are_found(start, forks, goal, found)
+      invariant at == route.size or @has_trails(start, goal, route[..at + 1], [route], forks)
+      invariant every taken in turns[..done] { is_in_branches(route[..at] + [taken], forks) }
+
+      way = @way_from(@links[turn].to, approach)
+      proof fork_is_branch(self, start, route, at, turn, way, goal)
+      fork = Branch { route: route[..at] + [turn] + way, fixed: at + 1 }
+      found.add(fork.route)
+      if found.size >= max_paths { return forks }
+      forks.push(fork)
     }
+
+    proof turns_have_trails(self, start, branch, at, approach, turns, forks)
   }
 
   forks
 }
 
 fn Breakage.approach(self, goal: PlaceId, closed: [LinkId]) -> Approach {
-  claim @is_true_approach(result, goal)
+  claim @is_true_approach(result, goal) and @is_widest(result, [])
+  claim result.closes_only(closed, closed.size)
 
   var approach = Approach {
     goal,
@@ -103,15 +116,18 @@ fn Breakage.approach(self, goal: PlaceId, closed: [LinkId]) -> Approach {
 // Adds the places that can reach the goal by one of `links`, and those above them in turn.
 fn Breakage.widen(self, edit approach: Approach, links: [LinkId]) {
   proved require @is_true_approach(approach, approach.goal)
-  claim @is_true_approach(approach, old approach.goal)
+  proved require @is_widest(approach, links)
+  claim @is_true_approach(approach, old approach.goal) and @is_widest(approach, [])
+  claim approach.is_closed == old approach.is_closed
 
   var waiting = copy links, next = 0
   while next < waiting.size {
     invariant @is_true_approach(approach, old approach.goal)
+    invariant 0 <= next <= waiting.size and @is_widest(approach, waiting[next..])
 
     link = waiting[next]
     from = @links[link].from
-    if not approach.reaches_goal(from) and approach.can_take(link, @links[link].to) {
+    if not approach.reaches_goal(from) and @can_take(link, approach) {
       approach.onward[from] = link
       waiting.extend(@entrances[from])
     }
@@ -124,17 +140,19 @@ fn Approach.reaches_goal(self, place: PlaceId) -> Bool {
   place == @goal or @onward[place] is not none
 }
 
-fn Approach.can_take(self, link: LinkId, to: PlaceId) -> Bool {
-  not @is_closed[link] and @reaches_goal(to)
+fn Breakage.can_take(self, link: LinkId, approach: Approach) -> Bool {
+  not approach.is_closed[link] and approach.reaches_goal(@links[link].to)
 }
 
 fn Breakage.way_from(self, start: PlaceId, approach: Approach) -> List<LinkId> {
   proved require @is_true_approach(approach, approach.goal), approach.arrives(start)
   claim @is_route(start, result, approach.goal)
+  claim every at in 0..result.size { @place_at(start, result, at) != approach.goal }
 
   var route = List<LinkId>(), place = start
   while approach.onward[place] is some(link) {
     invariant @is_route(start, route, place) and approach.arrives(place)
+    invariant every at in 0..route.size { @place_at(start, route, at) != approach.goal }
 
     route.push(link)
     place = @links[link].to

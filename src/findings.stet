@@ -5,7 +5,7 @@
 // few to reach each place. On a cycle, those may be unable to go on, so a place that's left with
 // fewer gets a search of its own, in detours.stet. The limit never hides a problem, and a finding
 // says if it has more paths.
-part detours, findings_proofs
+part detours, detours_proofs, findings_proofs
 
 import graph
 import ./comparison { Comparison, Route }
@@ -189,7 +189,7 @@ fn Breakage.routes_to(
   max_paths: MaxPaths,
 ) -> List<List<LinkId>> {
   proved require @is_true_search(search, start), search.visits_to.has(goal)
-  claim every route in result { @is_route(start, route, goal) }
+  claim @are_routes(start, result, goal)
   claim every visit in search.visits_to[goal] {
     any route in result { route == search.route(visit) }
   }
@@ -200,6 +200,7 @@ fn Breakage.routes_to(
 
   routes = search.visits_to[goal].map(visit => search.links_to(visit))
   if is_crowded and routes.size < max_paths {
+    proof first_route_is_direct(self, search, start, search.visits_to[goal][0], goal)
     @with_detours(start, goal, routes, max_paths)
   } else {
     routes
@@ -245,6 +246,7 @@ type Search {
   claim every at, visit in @visits {
     @visits_to.get(visit.place) is some(listed)
       and listed.has(at)
+      and listed[0] <= at
       and (if visit.arrival is some(arrival) { arrival.previous_visit < at })
   }
   claim every id, listed in @visits_to {

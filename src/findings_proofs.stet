@@ -73,18 +73,6 @@ spec fn are_entrances_of(place_count: Int, links: [Link], entrances: [List<LinkI
     and (every id, link in links { link.to < place_count and entrances[link.to].has(id) })
 }
 
-spec fn Breakage.is_true_approach(self, approach: Approach, goal: PlaceId) -> Bool {
-  approach.goal == goal
-    and approach.onward.size == @places.size
-    and every from, onward in approach.onward {
-      if onward is some(link) { @leaves(from, link) and approach.arrives(@links[link].to) }
-    }
-}
-
-spec fn Approach.arrives(self, place: PlaceId) -> Bool {
-  place == @goal or (place < @onward.size and @onward[place] is not none)
-}
-
 spec fn Search.route(self, visit: Size) -> [LinkId] {
   decreases visit
 

@@ -1,0 +1,203 @@
+// Why the search for one place misses no trail, which is a route that follows no link twice. Each
+// trail has either been found, or belongs to a branch that's still waiting.
+part of findings
+
+// A route of any length, for an `every` to range over.
+spec data Walk { links: List<LinkId> }
+
+spec fn Breakage.is_trail(self, start: PlaceId, route: [LinkId], goal: PlaceId) -> Bool {
+  @is_route(start, route, goal) and every later in 0..route.size {
+    every earlier in 0..later { route[earlier] != route[later] }
+  }
+}
+
+spec fn is_among(route: [LinkId], routes: [List<LinkId>]) -> Bool {
+  any each in routes { each == route }
+}
+
+spec fn begins_with(route: [LinkId], other: [LinkId], count: Int) -> Bool {
+  count <= route.size and count <= other.size and every at in 0..count { route[at] == other[at] }
+}
+
+spec fn is_in_branches(route: [LinkId], branches: [Branch]) -> Bool {
+  any branch in branches { begins_with(route, branch.route, branch.fixed) }
+}
+
+// Whether each trail that begins with `prefix` is one of `routes`, or belongs to one of `branches`.
+spec fn Breakage.has_trails(
+  self,
+  start: PlaceId,
+  goal: PlaceId,
+  prefix: [LinkId],
+  routes: [List<LinkId>],
+  branches: [Branch],
+) -> Bool {
+  every walk: Walk {
+    if @is_trail(start, walk.links, goal) and begins_with(walk.links, prefix, prefix.size) {
+      is_among(walk.links, routes) or is_in_branches(walk.links, branches)
+    }
+  }
+}
+
+spec fn Breakage.are_routes(self, start: PlaceId, routes: [List<LinkId>], goal: PlaceId) -> Bool {
+  every route in routes { @is_route(start, route, goal) }
+}
+
+spec fn Breakage.are_found(
+  self,
+  start: PlaceId,
+  branches: [Branch],
+  goal: PlaceId,
+  found: Set<List<LinkId>>,
+) -> Bool {
+  (every route in found { @is_route(start, route, goal) }) and every branch in branches {
+    @is_branch(start, branch.route, branch.fixed, goal) and found.has(branch.route)
+  }
+}
+
+// After its fixed links, a branch stops as soon as it reaches the goal.
+spec fn Breakage.is_branch(
+  self,
+  start: PlaceId,
+  route: [LinkId],
+  fixed: Int,
+  goal: PlaceId,
+) -> Bool {
+  @is_route(start, route, goal)
+    and 0 <= fixed <= route.size
+    and every at in fixed..route.size { @place_at(start, route, at) != goal }
+}
+
+spec fn Breakage.is_true_approach(self, approach: Approach, goal: PlaceId) -> Bool {
+  approach.goal == goal
+    and approach.onward.size == @places.size
+    and approach.is_closed.size == @links.size
+    and every from, onward in approach.onward {
+      if onward is some(link) {
+        from != goal and @leaves(from, link) and approach.arrives(@links[link].to)
+      }
+    }
+}
+
+spec fn Approach.arrives(self, place: PlaceId) -> Bool {
+  place == @goal or (place < @onward.size and @onward[place] is not none)
+}
+
+// Whether each open link that would add a place to the approach is one of `waiting`.
+spec fn Breakage.is_widest(self, approach: Approach, waiting: [LinkId]) -> Bool {
+  approach.is_closed.size == @links.size and every id, link in @links {
+    if not approach.is_closed[id] and approach.arrives(link.to) {
+      approach.arrives(link.from) or waiting.has(id)
+    }
+  }
+}
+
+spec fn Approach.closes_only(self, route: [LinkId], count: Int) -> Bool {
+  every link, is_closed in @is_closed {
+    if is_closed {
+      any at in 0..min(count, route.size) { route[at] == link }
+    }
+  }
+}
+
+// The rest of a trail is open, so the approach has each place on it.
+proof fn trail_arrives(
+  breakage: Breakage,
+  approach: Approach,
+  start: PlaceId,
+  trail: [LinkId],
+  closed: Int,
+  at: Int,
+) {
+  require breakage.is_trail(start, trail, approach.goal), breakage.is_widest(approach, [])
+  require approach.closes_only(trail, closed), 0 <= closed <= at <= trail.size
+  claim approach.arrives(breakage.place_at(start, trail, at))
+  decreases trail.size - at
+
+  if at < trail.size {
+    trail_arrives(breakage, approach, start, trail, closed, at + 1)
+  }
+}
+
+proof fn fork_is_branch(
+  breakage: Breakage,
+  start: PlaceId,
+  route: [LinkId],
+  at: Int,
+  turn: LinkId,
+  way: [LinkId],
+  goal: PlaceId,
+) {
+  require breakage.is_route(start, route, goal), 0 <= at <= route.size
+  require breakage.leaves(breakage.place_at(start, route, at), turn)
+  require breakage.is_route(breakage.links[turn].to, way, goal)
+  require every count in 0..way.size {
+    breakage.place_at(breakage.links[turn].to, way, count) != goal
+  }
+
+  claim breakage.is_branch(start, route[..at] + [turn] + way, at + 1, goal)
+
+  fork = route[..at] + [turn] + way
+  prove every count in at + 1..=fork.size {
+    breakage.place_at(start, fork, count)
+      == breakage.place_at(breakage.links[turn].to, way, count - at - 1)
+  }
+}
+
+// A trail that follows a branch for `at` links ends with it, stays on it, or takes one of `turns`.
+proof fn turns_have_trails(
+  breakage: Breakage,
+  start: PlaceId,
+  branch: Branch,
+  at: Int,
+  approach: Approach,
+  turns: [LinkId],
+  forks: [Branch],
+) {
+  require breakage.is_branch(start, branch.route, branch.fixed, approach.goal),
+    branch.fixed <= at <= branch.route.size
+  require breakage.is_widest(approach, []), approach.closes_only(branch.route, at)
+  require every turn, link in breakage.links {
+    if link.from == breakage.place_at(start, branch.route, at) and turn != branch.route.get(at) {
+      approach.is_closed[turn] or not approach.arrives(link.to) or turns.has(turn)
+    }
+  }
+
+  require every turn in turns { is_in_branches(branch.route[..at] + [turn], forks) }
+  require at == branch.route.size
+    or breakage.has_trails(start, approach.goal, branch.route[..at + 1], [branch.route], forks)
+  claim breakage.has_trails(start, approach.goal, branch.route[..at], [branch.route], forks)
+
+  prove every walk: Walk {
+    if breakage.is_trail(start, walk.links, approach.goal)
+        and begins_with(walk.links, branch.route, at) {
+      walk.links == branch.route or is_in_branches(walk.links, forks)
+    }
+  } by {
+    if at < walk.links.size {
+      trail_arrives(breakage, approach, start, walk.links, at, at + 1)
+    }
+  }
+}
+
+// The places on a route were all visited before its end was.
+proof fn first_route_is_direct(
+  breakage: Breakage,
+  search: Search,
+  start: PlaceId,
+  at: Size,
+  goal: PlaceId,
+) {
+  require breakage.is_true_search(search, start), at < search.visits.size
+  require every earlier in 0..at { search.visits[earlier].place != goal }
+  claim every count in 0..search.route(at).size {
+    breakage.place_at(start, search.route(at), count) != goal
+  }
+
+  decreases at
+
+  if search.visits[at].arrival is some(arrival) {
+    visit_ends_its_route(breakage, search, start, arrival.previous_visit)
+    first_route_is_direct(breakage, search, start, arrival.previous_visit, goal)
+  }
+}
