@@ -117,6 +117,8 @@ old client is taken to ignore fields that it doesn't know.
 - **No change is left out.** If a request or a response can have a wrong kind, number or length, a
   missing field, or a field or a case that its reader refuses, at any depth, there's a finding for
   that. It lists the path, or else lists another path to the same change and says that there are more.
+- **A list with room is complete.** If a finding has fewer paths than the limit, it has every path to
+  that change that passes no field twice.
 - **Names and order don't matter.** If the descriptions differ only in how their types are named,
   ordered and shared, no operation is found to be affected.
 
@@ -138,11 +140,13 @@ The proofs cover runs that finish without a panic. The rest is only tested:
   other text is refused. A second, plain reader has to agree on thousands of damaged descriptions.
   Damage that leaves a valid description, such as losing its last operation, can't be noticed.
 - That the report prints every finding and path, on generated releases, and its wording, on examples.
-- That paths come shortest first, with none twice, that as many are listed as `--max-paths` allows,
-  and that "more paths" is only said when there are some. A plain search of generated types has to
-  agree.
+- That paths come shortest first, that none is repeated or passes a field twice, that there are no
+  more than `--max-paths`, and that "more paths" is only said when there are some. A plain search of
+  generated types has to agree.
 - The whole way from text to findings. A model builds real messages for generated releases, whose
   limits may be negative, fractional or 24 digits long, and validates them. It follows every path
   that's reported, and looks four steps deep for any that's missing.
 - That the checker finishes, in good time and without a panic. Scripts run it on 2,000 types that
-  all lead to each other, on a chain of 100,000, and on chains of 50,000 that are shared in 16 ways.
+  all lead to each other, on a chain of 100,000, on chains of 50,000 that are shared in 16 ways, and
+  on 2,000 changes below a recursive type. Each of those changes needs a search of its own, so that
+  time grows with the square of their number.

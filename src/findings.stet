@@ -5,7 +5,7 @@
 // few to reach each place. On a cycle, those may be unable to go on, so a place that's left with
 // fewer gets a search of its own, in detours.stet. The limit never hides a problem, and a finding
 // says if it has more paths.
-part detours, detours_proofs, findings_proofs
+part detours, detours_proofs, findings_proofs, fullness_proofs
 
 import graph
 import ./comparison { Comparison, Route }
@@ -41,6 +41,28 @@ pub spec fn Finding.covers(
     and messages.follow(root, route.steps) is some(place)
     and @is_about(messages, root, place)
     and (@has_more_paths or any path in @paths { path == route.steps })
+}
+
+// A field here is any step from one pair, so a case or a list's item counts too.
+pub spec fn passes_no_field_twice(messages: Comparison, root: Pair, path: [Step]) -> Bool {
+  every later in 0..path.size {
+    every earlier in 0..later {
+      path[earlier] != path[later]
+        or messages.follow(root, path[..earlier]) != messages.follow(root, path[..later])
+    }
+  }
+}
+
+// Whether the finding has `max_paths` paths, or else each one to its change that passes no field
+// twice.
+pub spec fn Finding.is_full(self, messages: Comparison, root: Pair, max_paths: Int) -> Bool {
+  @paths.size >= max_paths
+    or (@paths.size > 0 and every route: Route {
+      if messages.follow(root, route.steps) == messages.follow(root, @paths[0])
+          and passes_no_field_twice(messages, root, route.steps) {
+        any path in @paths { path == route.steps }
+      }
+    })
 }
 
 // Whether no problem in the message is left out, at any depth.
@@ -128,6 +150,10 @@ pub fn Breakage.findings(self, root: Pair, max_paths: MaxPaths) -> List<Finding>
     are_complete(result, @comparison, root)
   }
 
+  claim if @comparison.is_covered(root, @broken) {
+    every finding in result { finding.is_full(@comparison, root, max_paths) }
+  }
+
   start = @broken.position(root) else return []
   search = @search(start, max_paths)
   has_more_paths = @places_below(search.turned_away.keys())
@@ -143,7 +169,7 @@ pub fn Breakage.findings(self, root: Pair, max_paths: MaxPaths) -> List<Finding>
     }
 
     if @places[id].problems.is_empty() { continue }
-    routes = @routes_to(search, start, id, crowded.has(id), max_paths)
+    routes = @routes_to(search, start, id, crowded, max_paths)
     added = @places[id].problems.map(problem => Finding {
       side: @comparison.side,
       problem,
@@ -159,6 +185,12 @@ pub fn Breakage.findings(self, root: Pair, max_paths: MaxPaths) -> List<Finding>
 
     prove every finding in added { @is_finding_at(search, start, has_more_paths, id, finding) }
     prove every finding in added { finding.is_true(@comparison, root) }
+
+    prove every finding in added {
+      if @comparison.is_covered(root, @broken) { finding.is_full(@comparison, root, max_paths) }
+    } by {
+      trails_fill_finding(self, start, root, id, routes, finding, max_paths)
+    }
 
     findings.append(added)
   }
@@ -178,18 +210,21 @@ pub fn Breakage.findings(self, root: Pair, max_paths: MaxPaths) -> List<Finding>
   findings
 }
 
-// `is_crowded` says whether `goal` is below a place at which the limit cut a path off. If it isn't,
-// the search has missed nothing.
+// `crowded` has the places at which the limit cut a path off, and those below them. The search has
+// missed no route to any other.
 fn Breakage.routes_to(
   self,
   search: Search,
   start: PlaceId,
   goal: PlaceId,
-  is_crowded: Bool,
+  crowded: Set<PlaceId>,
   max_paths: MaxPaths,
 ) -> List<List<LinkId>> {
   proved require @is_true_search(search, start), search.visits_to.has(goal)
+  proved require @is_fairly_explored(search, max_paths, search.visits.size)
+  proved require @is_crowding(search, max_paths, crowded)
   claim @are_routes(start, result, goal)
+  claim result.size >= max_paths or @has_trails(start, goal, [], result, [])
   claim every visit in search.visits_to[goal] {
     any route in result { route == search.route(visit) }
   }
@@ -199,10 +234,18 @@ fn Breakage.routes_to(
   }
 
   routes = search.visits_to[goal].map(visit => search.links_to(visit))
-  if is_crowded and routes.size < max_paths {
+  if crowded.has(goal) and routes.size < max_paths {
     proof first_route_is_direct(self, search, start, search.visits_to[goal][0], goal)
     @with_detours(start, goal, routes, max_paths)
   } else {
+    prove every walk: Walk {
+      if @is_trail(start, walk.links, goal) and not crowded.has(goal) {
+        is_among(walk.links, routes)
+      }
+    } by {
+      trail_has_a_visit(self, search, max_paths, crowded, start, walk.links, goal)
+    }
+
     routes
   }
 }
@@ -252,11 +295,13 @@ type Search {
   claim every id, listed in @visits_to {
     listed.size > 0 and every at in listed { at < @visits.size and @visits[at].place == id }
   }
+  claim are_shortcuts_true(@visits)
 
 // This is a breadth-first search that may visit each place up to `max_paths` times.
 fn Breakage.search(self, start: PlaceId, max_paths: MaxPaths) -> Search {
   proved require start < @places.size
   claim @is_true_search(result, start) and @is_explored(result, result.visits.size)
+  claim @is_fairly_explored(result, max_paths, result.visits.size)
 
   var search = Search {}, next = 0
   search.add(Visit { place: start })
@@ -266,6 +311,10 @@ fn Breakage.search(self, start: PlaceId, max_paths: MaxPaths) -> Search {
       invariant next < search.visits.size and search.visits[next].place == from
       invariant @is_true_search(search, start) and @is_explored(search, next)
       invariant every done in @places[from].links[..at] { @is_tried(search, next, done) }
+      invariant @is_fairly_explored(search, max_paths, next)
+      invariant every done in @places[from].links[..at] {
+        @is_fairly_tried(search, max_paths, next, done)
+      }
 
       place = @links[link].to
       if search.visits_to.get(place) is some(earlier)
@@ -284,9 +333,17 @@ fn Breakage.search(self, start: PlaceId, max_paths: MaxPaths) -> Search {
 
 fn Search.add(edit self, visit: Visit) {
   proved require if visit.arrival is some(arrival) { arrival.previous_visit < @visits.size }
+  proved require is_true_shortcut(@visits, visit)
   claim @visits == old @visits + [visit] and identical(@turned_away, old @turned_away)
-  claim every id, _ in old @visits_to { @visits_to.has(id) }
+  claim every id, listed in old @visits_to {
+    @visits_to.get(id) is some(now) and now.size >= listed.size
+  }
 
+  claim every at in 0..old @visits.size { @route(at) == route_to(old @visits, at) } by {
+    routes_are_kept(old @visits, @visits, at)
+  }
+
+  proof shortcuts_are_kept(@visits, visit)
   @visits_to.get_or_insert(visit.place, []).push(@visits.size)
   @visits.push(visit)
 }
@@ -294,6 +351,8 @@ fn Search.add(edit self, visit: Visit) {
 // A shortcut goes back one step, or over two shortcuts of equal length and the step after them. So
 // their lengths are 1, 3, 7, 15 and so on, and any visit on a path is a few of them away.
 fn Search.visit_after(self, previous_visit: Size, link: LinkId, place: PlaceId) -> Visit {
+  claim is_true_shortcut(@visits, result)
+
   previous = @visits[previous_visit]
   middle = @visits[previous.shortcut]
   are_equal = previous.depth - middle.depth == middle.depth - @visits[middle.shortcut].depth
@@ -308,8 +367,12 @@ fn Search.visit_after(self, previous_visit: Size, link: LinkId, place: PlaceId) 
 // Whether the path to `visit` has `link`. Only `suspects`, the visits to the link's place, can have
 // arrived by it, so the walk back takes any shortcut that skips none of them. They're in order.
 fn Search.has_followed(self, visit: Size, link: LinkId, suspects: [Size]) -> Bool {
+  claim if result { @route(visit).has(link) }
+
   var at = visit
   while @visits[at].arrival is some(arrival) {
+    invariant every passed in @route(at) { @route(visit).has(passed) }
+
     if arrival.link == link { return true }
     next_suspect = suspects[..suspects.partition_point(each => each < at)].last() else return false
     shortcut = @visits[at].shortcut

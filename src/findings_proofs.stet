@@ -73,11 +73,14 @@ spec fn are_entrances_of(place_count: Int, links: [Link], entrances: [List<LinkI
     and (every id, link in links { link.to < place_count and entrances[link.to].has(id) })
 }
 
-spec fn Search.route(self, visit: Size) -> [LinkId] {
+spec fn Search.route(self, visit: Size) -> [LinkId] { route_to(@visits, visit) }
+
+spec fn route_to(visits: [Visit], visit: Size) -> [LinkId] {
   decreases visit
 
-  arrival = @visits.get(visit)?.arrival else return []
-  @route(arrival.previous_visit) + [arrival.link]
+  arrival = visits.get(visit)?.arrival else return []
+  if arrival.previous_visit >= visit { return [] }
+  route_to(visits, arrival.previous_visit) + [arrival.link]
 }
 
 spec fn Breakage.steps(self, route: [LinkId]) -> [Step] {

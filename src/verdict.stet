@@ -65,6 +65,26 @@ pub spec fn Damage.is_real(
     }
 }
 
+// Whether each finding with room for more paths lists all those that pass no field twice.
+pub spec fn Damage.is_full(
+  self,
+  published: Description,
+  proposed: Description,
+  name: Text,
+  max_paths: Int,
+) -> Bool {
+  :changed(found) = self else return true
+  published.operations.get(name) is some(before)
+    and proposed.operations.get(name) is some(after)
+    and every finding in found {
+      finding.is_full(
+        Comparison(finding.side, published, proposed),
+        comparison.root(finding.side, before, after),
+        max_paths,
+      )
+    }
+}
+
 // Returns the damage to each published operation that's affected, by name.
 pub fn check(
   published: Description,
@@ -80,6 +100,7 @@ pub fn check(
   }
 
   claim every name, damage in result { damage.is_right(published, proposed, name) }
+  claim every name, damage in result { damage.is_full(published, proposed, name, max_paths) }
   claim if is_well_formed(published.shapes) and is_well_formed(proposed.shapes) {
     every name, damage in result { damage.is_real(published, proposed, name) }
   }
@@ -101,6 +122,9 @@ pub fn check(
     }
 
     invariant every done, damage in affected { damage.is_right(published, proposed, done) }
+    invariant every done, damage in affected {
+      damage.is_full(published, proposed, done, max_paths)
+    }
 
     if not proposed.operations.has(name) {
       affected[name] = :removed
@@ -156,6 +180,10 @@ fn check_side(
     }
   }
 
+  claim every name, found in result {
+    Damage.changed(found).is_full(published, proposed, name, max_paths)
+  }
+
   var roots = Map<Text, Pair>()
   for name, operation in published.operations {
     invariant every done, before in published.operations {
@@ -200,6 +228,12 @@ fn check_side(
 
     invariant every done, listed in found {
       roots.get(done) is some(top) and listed.size > 0 and are_right(listed, messages, top)
+    }
+
+    invariant every done, listed in found {
+      roots.get(done) is some(top) and every finding in listed {
+        finding.side == side and finding.is_full(messages, top, max_paths)
+      }
     }
 
     if breakage.broken.has(root) {
