@@ -122,7 +122,6 @@ fn Breakage.widen(self, edit approach: Approach, links: [LinkId]) {
 
   var waiting = copy links, next = 0
   while next < waiting.size {
-    invariant @is_true_approach(approach, old approach.goal)
     invariant 0 <= next <= waiting.size and @is_widest(approach, waiting[next..])
 
     link = waiting[next]
@@ -152,7 +151,6 @@ fn Breakage.way_from(self, start: PlaceId, approach: Approach) -> List<LinkId> {
   var route = List<LinkId>(), place = start
   while approach.onward[place] is some(link) {
     invariant @is_route(start, route, place) and approach.arrives(place)
-    invariant every at in 0..route.size { @place_at(start, route, at) != approach.goal }
 
     route.push(link)
     place = @links[link].to

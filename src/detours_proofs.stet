@@ -136,12 +136,6 @@ proof fn fork_is_branch(
   }
 
   claim breakage.is_branch(start, route[..at] + [turn] + way, at + 1, goal)
-
-  fork = route[..at] + [turn] + way
-  prove every count in at + 1..=fork.size {
-    breakage.place_at(start, fork, count)
-      == breakage.place_at(breakage.links[turn].to, way, count - at - 1)
-  }
 }
 
 // A trail that follows a branch for `at` links ends with it, stays on it, or takes one of `turns`.
@@ -197,7 +191,6 @@ proof fn first_route_is_direct(
   decreases at
 
   if search.visits[at].arrival is some(arrival) {
-    visit_ends_its_route(breakage, search, start, arrival.previous_visit)
     first_route_is_direct(breakage, search, start, arrival.previous_visit, goal)
   }
 }

@@ -339,9 +339,7 @@ fn Search.add(edit self, visit: Visit) {
     @visits_to.get(id) is some(now) and now.size >= listed.size
   }
 
-  claim every at in 0..old @visits.size { @route(at) == route_to(old @visits, at) } by {
-    routes_are_kept(old @visits, @visits, at)
-  }
+  claim every at in 0..old @visits.size { @route(at) == route_to(old @visits, at) }
 
   proof shortcuts_are_kept(@visits, visit)
   @visits_to.get_or_insert(visit.place, []).push(@visits.size)

@@ -153,7 +153,6 @@ proof fn route_is_path(breakage: Breakage, start: PlaceId, route: [LinkId], goal
     earlier = breakage.steps(route[..last])
     step = breakage.links[link].step
     route_is_path(breakage, start, route[..last], breakage.place_at(start, route, last))
-    prove breakage.steps(route) == earlier + [step]
     comparison.follow_further(breakage.comparison, breakage.broken.keys()[start], earlier, step)
   }
 }

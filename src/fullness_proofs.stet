@@ -10,16 +10,6 @@ spec fn are_shortcuts_true(visits: [Visit]) -> Bool {
   }
 }
 
-proof fn routes_are_kept(before: [Visit], after: [Visit], at: Size) {
-  require before.is_prefix_of(after), at < before.size
-  claim route_to(after, at) == route_to(before, at)
-  decreases at
-
-  if before[at].arrival is some(arrival) and arrival.previous_visit < at {
-    routes_are_kept(before, after, arrival.previous_visit)
-  }
-}
-
 spec fn is_true_shortcut(visits: [Visit], next: Visit) -> Bool {
   arrival = next.arrival else return next.shortcut == visits.size
   arrival.previous_visit < visits.size
@@ -33,9 +23,7 @@ proof fn shortcuts_are_kept(visits: [Visit], next: Visit) {
   require are_shortcuts_true(visits), is_true_shortcut(visits, next)
   claim are_shortcuts_true(visits + [next])
 
-  prove every at in 0..visits.size { route_to(visits + [next], at) == route_to(visits, at) } by {
-    routes_are_kept(visits, visits + [next], at)
-  }
+  prove every at in 0..visits.size { route_to(visits + [next], at) == route_to(visits, at) }
 }
 
 spec fn Search.is_full(self, place: PlaceId, max_paths: Int) -> Bool {
@@ -203,6 +191,5 @@ proof fn trails_fill_finding(
     walk = Walk { links: breakage.route_along(start, route.steps) }
     path_is_route(breakage, start, root, route.steps, goal)
     route_is_trail(breakage, start, root, walk.links, goal)
-    prove is_among(walk.links, routes)
   }
 }
