@@ -157,8 +157,7 @@ pub fn Breakage.findings(self, root: Pair, max_paths: MaxPaths) -> List<Finding>
   start = @broken.position(root) else return []
   search = @search(start, max_paths)
   has_more_paths = @places_below(search.turned_away.keys())
-  full = search.turned_away.keys().filter(id => search.visits_to[id].size >= max_paths)
-  crowded = @places_below(full)
+  crowded = @crowded_places(search, max_paths)
   var findings = List<Finding>()
   for id, _ in search.visits_to {
     invariant every done, _ in search.visits_to {
@@ -210,8 +209,16 @@ pub fn Breakage.findings(self, root: Pair, max_paths: MaxPaths) -> List<Finding>
   findings
 }
 
-// `crowded` has the places at which the limit cut a path off, and those below them. The search has
-// missed no route to any other.
+// Returns the places at which the limit cut a path off, and those below them. The search has missed
+// no route to any other. If no place has room for more, that isn't worth working out.
+fn Breakage.crowded_places(self, search: Search, max_paths: MaxPaths) -> Set<PlaceId> {
+  proved require every id in search.turned_away { id < @places.size }
+  claim search.has_no_room(max_paths) or @is_crowding(search, max_paths, result)
+
+  if search.visits_to.all((_, visits) => visits.size >= max_paths) { return Set() }
+  @places_below(search.turned_away.keys().filter(id => search.visits_to[id].size >= max_paths))
+}
+
 fn Breakage.routes_to(
   self,
   search: Search,
@@ -222,7 +229,7 @@ fn Breakage.routes_to(
 ) -> List<List<LinkId>> {
   proved require @is_true_search(search, start), search.visits_to.has(goal)
   proved require @is_fairly_explored(search, max_paths, search.visits.size)
-  proved require @is_crowding(search, max_paths, crowded)
+  proved require search.has_no_room(max_paths) or @is_crowding(search, max_paths, crowded)
   claim @are_routes(start, result, goal)
   claim result.size >= max_paths or @has_trails(start, goal, [], result, [])
   claim every visit in search.visits_to[goal] {
@@ -239,7 +246,7 @@ fn Breakage.routes_to(
     @with_detours(start, goal, routes, max_paths)
   } else {
     prove every walk: Walk {
-      if @is_trail(start, walk.links, goal) and not crowded.has(goal) {
+      if @is_trail(start, walk.links, goal) and routes.size < max_paths {
         is_among(walk.links, routes)
       }
     } by {

@@ -30,6 +30,10 @@ spec fn Search.is_full(self, place: PlaceId, max_paths: Int) -> Bool {
   @turned_away.has(place) and @visits_to.get(place) is some(visits) and visits.size >= max_paths
 }
 
+spec fn Search.has_no_room(self, max_paths: Int) -> Bool {
+  every _, visits in @visits_to { visits.size >= max_paths }
+}
+
 // Whether the search followed `link` from a visit, or had one of its two reasons not to.
 spec fn Breakage.is_fairly_tried(
   self,

@@ -76,7 +76,8 @@ crowded() {
     for (i = 0; i < width; i++) printf "type B%d = { v: text(..%d), back?: P }\n", i, limit
     for (i = 0; i < depth; i++) printf "type T%d = { a: T%d }\n", i, i + 1
     printf "type T%d = text(..%d)\n", depth, limit
-    print "operation save { request: { near: P, far: { a: { b: { c: { d: P } } } } }, response: {} }"
+    print "type Request = { near: P, far: { a: { b: { c: { d: P } } } } }"
+    print "operation save { request: Request, response: {} }"
   }'
 }
 
