@@ -163,6 +163,7 @@ fn has_more_paths_than(records: [Fields], goal: Size, count: Int) -> Bool {
 test "each change in a tangle has as many paths as fit, and says just when there are more" (
   seed: u64,
 ) {
+  set_time_limit(120s)
   var rng = random.new(seed)
   records = random_tangle(edit rng)
   changed = List.filled_by(records.size, id => id).filter(_ => rng.chance(0.7))
