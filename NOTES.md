@@ -1,17 +1,18 @@
 # Notes
 
 ## Open questions
-- **Do a case and a list's item count as fields, in "passes no field twice"?** Here they do, since
-  `type A = list of A` would otherwise have endless such paths. It shows when a recursive type uses
-  a named list twice. With `T = { v: text, a?: L, b?: L }` and `L = list of T`, the path `a[].b[].v`
-  passes L's item twice, so it's left to the line about more paths.
+- **Is it one change when several fields move from one named type to another?** Here it is, since the
+  places in both descriptions are the same. If `id` and `buyer` were each an `Id` and are now each a
+  `Serial`, there's one line, `type Id, now type Serial (response): …`. It accepts both fields, and
+  a third that's moved the same way later. Only `only in` can narrow it.
 
 ## Rules that must always hold
 1. If the checker passes an operation, the service still accepts every request that my old client
-   may send to it.
-2. If the checker passes an operation, my old client can read every response that it may get.
+   may send to it, apart from accepted changes.
+2. If the checker passes an operation, my old client can read every response that it may get, apart
+   from accepted changes.
 3. A change to a shared or recursive type is reported at every operation that it breaks, with its
-   paths, and a type that's used in both directions is judged both ways.
+   paths, unless it's accepted there. A type that's used in both directions is judged both ways.
 4. There are no false alarms: for each finding, some message really goes wrong at that path.
 5. Reordering fields, or renaming a shared type without changing its shape, gives no findings.
 6. A description that can't be understood is refused, and never passed as compatible.
@@ -19,6 +20,10 @@
    refused, and never passed as compatible.
 8. If a finding lists fewer paths than the limit, it lists every path to that change that passes no
    field twice.
+9. Accepting one change never hides another. An operation passes only if each change that breaks it,
+   at any depth, has a line for exactly that change and direction, which applies to that operation.
+10. Accepting everything that `--changes` lists makes the release pass, and leaving out any one
+    change makes it fail.
 
 ## Other rules
 - Descriptions are in the checker's own language. It doesn't read OpenAPI or Protocol Buffers.
@@ -28,6 +33,9 @@
   safe, and removing a request field is breaking, even an optional one.
 - Removing or renaming an optional response field isn't breaking, since it was never promised.
 - The limit is 20 paths, even if a type has more plain uses. A user can raise it.
+- A case and a list's item count as fields, in "passes no field twice". With
+  `T = { v: text, a?: L, b?: L }` and `L = list of T`, the path `a[].b[].v` passes L's item twice, so
+  it's left to the line about more paths.
 - A description needs no mark at its end, so one that's cut off between declarations can be valid.
 - No description is refused for its size, and no change is ever left out to shorten a report.
 - A description is refused if it has no operations, since an empty published file would pass any
@@ -46,3 +54,8 @@
 - Operations are reported in their published order, each with its request's findings first.
 - A length's limit has no decimal point, and has to fit in a signed 64-bit integer.
 - Types can be written inside one another 1,000 deep. Named types can nest to any depth.
+- In a file of accepted changes, only LF ends a line, and a `#` later in a line is part of it.
+- `only in "ping": ` accepts nothing, since the report spells that name without quotes.
+- Each copy of a stale line gets its own warning. Warnings come in the file's order, before the report
+  or the list, and there are none if a file is refused.
+- An empty file of accepted changes is valid, and accepts nothing.
