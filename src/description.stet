@@ -1,5 +1,5 @@
-// A service's operations and the shapes of their messages. Type names are gone by this point, so
-// renaming a type can't affect anything that works from a Description.
+// A service's operations and the shapes of their messages. Shapes don't refer to types by name, so
+// renaming a type can't affect a verdict.
 import ./limits { Limits }
 import ./number { Number }
 
@@ -19,4 +19,11 @@ pub type Shape =
 
 pub data Field { shape: ShapeId, is_optional: Bool }
 pub data Operation { request: ShapeId, response: ShapeId }
-pub data Description { operations: Map<Text, Operation>, shapes: List<Shape> }
+
+pub data Description {
+  operations: Map<Text, Operation>,
+  shapes: List<Shape>,
+  // The type whose declaration writes each named shape, and not its aliases. These only say where a
+  // change is.
+  type_names: Map<ShapeId, Text> = Map(),
+}

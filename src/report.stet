@@ -39,11 +39,11 @@ fn paragraph(finding: Finding) -> Text {
   lines + "    {change(side, problem)}\n    {consequence(side, problem)}\n"
 }
 
-fn spelled(name: Str) -> Text {
+pub fn spelled(name: Str) -> Text {
   if syntax.is_word(name) { name } else { "\"{name}\"" }
 }
 
-fn step_text(step: Step) -> Text {
+pub fn step_text(step: Step) -> Text {
   match step {
     :field(name) => ".{spelled(name)}"
     :case(name) => "<{spelled(name)}>"

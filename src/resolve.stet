@@ -8,7 +8,12 @@ import ./fraction { Fraction }
 import ./meaning { Entry, Value, fits, has_value }
 import ./syntax { Definition, Name, Type }
 
-type Resolver { source: scan.Scanner, ids: Map<Text, ShapeId> = Map(), shapes: List<Shape> = [] }
+type Resolver {
+  source: scan.Scanner,
+  ids: Map<Text, ShapeId> = Map(),
+  shapes: List<Shape> = [],
+  type_names: Map<ShapeId, Text> = Map(),
+}
 
 // Fails with a scan.ParseError, or with TooDeep.
 pub fn read(contents: Str) -> Description {
@@ -31,7 +36,7 @@ pub fn read(contents: Str) -> Description {
 
   // An empty file is far likelier to be an accident than a service, and would pass any release.
   if operations.is_empty() { fail resolver.source.error("there are no operations") }
-  Description { operations, shapes: take resolver.shapes }
+  Description { operations, shapes: take resolver.shapes, type_names: take resolver.type_names }
 }
 
 // Every name gets its id before any shape is built, so that types can refer to later ones.
@@ -46,6 +51,7 @@ fn Resolver.define(edit self, definitions: [Definition]) {
       aliases[definition.name.text] = target
     } else {
       @ids[definition.name.text] = @shapes.size
+      @type_names[@shapes.size] = definition.name.text
       @shapes.push(:nothing)
     }
   }
