@@ -13,12 +13,19 @@ import ./judge { Pair, Problem, Side, Step }
 
 pub type MaxPaths = Int where it >= 1
 
-// Each path leads from the top of the message to the value that has the problem.
-pub data Finding { side: Side, problem: Problem, paths: List<List<Step>>, has_more_paths: Bool }
+// Each path leads from the top of the message to `pair`, which has the problem.
+pub data Finding {
+  side: Side,
+  pair: Pair,
+  problem: Problem,
+  paths: List<List<Step>>,
+  has_more_paths: Bool,
+}
 
 // Whether the finding has paths, and they all lead from `root` to `place`, which has its problem.
 pub spec fn Finding.is_about(self, messages: Comparison, root: Pair, place: Pair) -> Bool {
   @side == messages.side
+    and @pair == place
     and messages.has_problem(place, @problem)
     and @paths.size > 0
     and every path in @paths { messages.follow(root, path) == place }
@@ -171,6 +178,7 @@ pub fn Breakage.findings(self, root: Pair, max_paths: MaxPaths) -> List<Finding>
     routes = @routes_to(search, start, id, crowded, max_paths)
     added = @places[id].problems.map(problem => Finding {
       side: @comparison.side,
+      pair: @broken.keys()[id],
       problem,
       paths: routes.map(route => @path_along(route)),
       has_more_paths: has_more_paths.has(id),

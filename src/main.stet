@@ -4,6 +4,7 @@
 import cli
 import io
 import scan
+import ./changes { Wording }
 import ./description { Description }
 import ./findings { MaxPaths }
 import ./meaning
@@ -17,10 +18,19 @@ data Options {
   published: cli.File,       // the description that clients rely on today
   proposed: cli.File,        // the description of the next release
   max_paths: MaxPaths = 20,  // list at most N paths to each change in a message
+  changes: Bool,             // list each change once, in place of the report
 }
 
 Options is cli.Cli {
-  published as "PUBLISHED", proposed as "PROPOSED", max_paths as "--max-paths N"
+  published as "PUBLISHED",
+  proposed as "PROPOSED",
+  max_paths as "--max-paths N",
+  changes as "--changes"
+}
+
+// The list of changes shows no paths, so it asks for as few as it can.
+fn Options.paths_needed(self) -> MaxPaths {
+  if @changes { 1 } else { @max_paths }
 }
 
 const compatible: u8 = 0
@@ -83,9 +93,14 @@ fn run(options: Options) -> u8 {
 
   published = load(options.published)
   proposed = load(options.proposed)
-  affected = verdict.check(published, proposed, options.max_paths)
+  affected = verdict.check(published, proposed, options.paths_needed())
+  output = if options.changes {
+    changes.list(affected, Wording(published, proposed))
+  } else {
+    report.text(affected, published.operations.size)
+  }
 
-  io.write_stdout(report.text(affected, published.operations.size)) catch e {
+  io.write_stdout(output) catch e {
     fail Trouble { message: "the report is incomplete: {e.unquoted()}" }
   }
 

@@ -266,3 +266,85 @@ test "damaged input is refused with no report, or judged by what it now says" (
     }
   })
 }
+
+// ## Listing and accepting changes
+
+const old_shop = `
+  type Address = { street: text, postcode: text(..10) }
+  operation refund { request: { to: Address }, response: {} }
+  operation place_order {
+    request: { billing: Address, shipping?: Address }
+    response: { total: number(0..) }
+  }
+  operation cancel { request: { id: text }, response: {} }
+  operation ping { request: {}, response: {} }
+  `
+
+const new_shop = `
+  type Address = { street: text, postcode: text(..8) }
+  operation place_order {
+    request: { billing: Address, shipping?: Address }
+    response: { total: number }
+  }
+  operation refund { request: { to: Address }, response: {} }
+  operation ping { request: {}, response: {} }
+  `
+
+const shop_changes = """
+  # Breaks cancel
+  operation cancel: The operation was removed.
+  # Breaks place_order
+  operation place_order.total (response): The minimum was 0, and is now unlimited.
+  # Breaks refund, place_order
+  type Address.postcode (request): The maximum length was 10, and is now 8.
+
+  """
+
+fn with_release(before: Str, after: Str, scene: fn()) {
+  scenarios.run(main, autostart: false, files: [("old", before), ("new", after)], scene)
+}
+
+test "--changes lists each change once, and keeps the exit code" with scenarios {
+  with_release(old_shop, new_shop, () => {
+    expect run_command("old new --changes") == CommandResult { exit_code: 1, stdout: shop_changes }
+    expect run_command("new new --changes") == CommandResult {}
+    expect run_command("old bad --changes") == refusal("bad: no such file or folder")
+  })
+}
+
+test "--changes names the place in both descriptions, whatever the limit on paths" with scenarios {
+  before = `
+    type Id = text
+    type Key = Id
+    type Order = {
+      id: Key, buyer: Id, seller: Id
+      state: choice { open, sent: { parcels: list of integer(1..9) } }
+    }
+    type Category = { name: text, children: list of Category }
+    operation get { request: {}, response: { order: Order, top: Category } }
+    `
+  after = `
+    type Id = text
+    type Order = {
+      id: integer, buyer: integer, seller: Id
+      state: choice { open, lost, sent: { parcels: list of integer(1..99) } }
+    }
+    type Department = { name?: text, children: list of Department }
+    operation get { request: {}, response: { order: Order, top: Department } }
+    `
+  lines: List<Text> = [
+    "type Category.name, now type Department.name (response): "
+      + "This field was required, and is now optional.",
+    "type Id, now type Order.buyer (response): This was text, and is now an integer.",
+    "type Id, now type Order.id (response): This was text, and is now an integer.",
+    "type Order.state (response): The case lost was added.",
+    "type Order.state<sent>.parcels[] (response): The maximum was 9, and is now 99.",
+  ]
+  limit = each(1, 1000)
+  with_release(before, after, () => {
+    expect run_command("old new --changes --max-paths {limit}") == CommandResult {
+      exit_code: 1,
+      stdout: lines.map(line => "# Breaks get\n{line}\n").join(""),
+    }
+  })
+}

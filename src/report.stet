@@ -5,6 +5,8 @@ import ./judge { Excess, Kind, Problem, Side, Step }
 import ./syntax
 import ./verdict { Damage }
 
+pub const removal = "The operation was removed."
+
 pub fn text(affected: Map<Text, Damage>, operation_count: Size) -> Text {
   total = operation_count.with_noun("operation", "operations")
   if affected.is_empty() { return "No breaking changes in {total}.\n" }
@@ -13,8 +15,7 @@ pub fn text(affected: Map<Text, Damage>, operation_count: Size) -> Text {
   for name, damage in affected {
     report.add("operation {spelled(name)}\n")
     match damage {
-      :removed =>
-        report.add("  The operation was removed.\n  Every call from an old client will fail.\n")
+      :removed => report.add("  {removal}\n  Every call from an old client will fail.\n")
       :changed(found) => for finding in found { report.add(paragraph(finding)) }
     }
 
@@ -52,14 +53,14 @@ pub fn step_text(step: Step) -> Text {
 }
 
 // A field that's missing or unknown is a problem of its record, but the path should name the field.
-fn field_suffix(problem: Problem) -> Text {
+pub fn field_suffix(problem: Problem) -> Text {
   match problem {
     :absent_field(name) | :optional_field(name) | :unknown_field(name) => step_text(:field(name))
     else => ""
   }
 }
 
-fn change(side: Side, problem: Problem) -> Text {
+pub fn change(side: Side, problem: Problem) -> Text {
   is_request = side is :request
   match problem {
     :other_kind(sent, read) => "This {history(side, noun(sent), noun(read))}."

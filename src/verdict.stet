@@ -10,6 +10,18 @@ import ./meaning { Twins, is_same_service, is_well_formed, keeps_working }
 
 pub type Damage = removed | changed(List<Finding>)
 
+// Something that breaks old clients, whichever operations and paths lead to it.
+pub type Change = removal(operation: Text) | fault(Side, Pair, Problem)
+
+pub fn change_of(finding: Finding) -> Change { :fault(finding.side, finding.pair, finding.problem) }
+
+pub fn Damage.changes(self, operation: Text) -> List<Change> {
+  match self {
+    :removed => [:removal(operation)]
+    :changed(found) => found.map(change_of)
+  }
+}
+
 // Whether an operation is called removed just if it was. Otherwise it has to have findings, which
 // are all true, and leave out nothing in its request or its response.
 pub spec fn Damage.is_right(
