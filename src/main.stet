@@ -1,9 +1,10 @@
 // breakcheck PUBLISHED PROPOSED
 //
-// The command reads the two files and prints the report. No other module uses a port.
+// The command reads the files and prints the report. No other module uses a port.
 import cli
 import io
 import scan
+import ./acceptance { Outcome }
 import ./changes { Wording }
 import ./description { Description }
 import ./findings { MaxPaths }
@@ -19,13 +20,15 @@ data Options {
   proposed: cli.File,        // the description of the next release
   max_paths: MaxPaths = 20,  // list at most N paths to each change in a message
   changes: Bool,             // list each change once, in place of the report
+  accept: cli.File?,         // let the changes pass that FILE lists, in lines from --changes
 }
 
 Options is cli.Cli {
   published as "PUBLISHED",
   proposed as "PROPOSED",
   max_paths as "--max-paths N",
-  changes as "--changes"
+  changes as "--changes",
+  accept as "--accept FILE"
 }
 
 // The list of changes shows no paths, so it asks for as few as it can.
@@ -63,6 +66,21 @@ fn load(file: cli.File) -> Description {
   }
 }
 
+fn check_accepting(
+  published: Description,
+  proposed: Description,
+  max_paths: MaxPaths,
+  file: cli.File,
+) -> Outcome {
+  text = io.read_text(file.path()) catch e { fail Trouble { message: "{e.unquoted()}" } }
+  outcome = acceptance.check(published, proposed, max_paths, acceptance.read(text))
+  for number in outcome.stale_lines {
+    io.print_error("breakcheck: {file.text()}:{number}: accepts nothing")
+  }
+
+  outcome
+}
+
 fn run(options: Options) -> u8 {
   // There's no verdict without both descriptions, and it's 0 just if every operation keeps working.
   claim if succeeds {
@@ -85,7 +103,7 @@ fn run(options: Options) -> u8 {
           second == options.proposed and identical(after, proposed)
         })
         and max_paths == options.max_paths
-        and any report.text(reported, _) returned words {
+        and any report.text(reported, _, _) returned words {
           identical(reported, found) and io.printed() == words.bytes
         }
     }
@@ -93,18 +111,23 @@ fn run(options: Options) -> u8 {
 
   published = load(options.published)
   proposed = load(options.proposed)
-  affected = verdict.check(published, proposed, options.paths_needed())
-  output = if options.changes {
-    changes.list(affected, Wording(published, proposed))
+  outcome = if options.accept is some(file) {
+    check_accepting(published, proposed, options.paths_needed(), file)
   } else {
-    report.text(affected, published.operations.size)
+    Outcome { left: verdict.check(published, proposed, options.paths_needed()) }
+  }
+
+  output = if options.changes {
+    changes.list(outcome.left, Wording(published, proposed))
+  } else {
+    report.text(outcome.left, published.operations.size, outcome.accepted_count)
   }
 
   io.write_stdout(output) catch e {
     fail Trouble { message: "the report is incomplete: {e.unquoted()}" }
   }
 
-  if affected.is_empty() { compatible } else { breaking }
+  if outcome.left.is_empty() { compatible } else { breaking }
 }
 
 fn main() -> u8 {

@@ -7,10 +7,7 @@ import ./verdict { Damage }
 
 pub const removal = "The operation was removed."
 
-pub fn text(affected: Map<Text, Damage>, operation_count: Size) -> Text {
-  total = operation_count.with_noun("operation", "operations")
-  if affected.is_empty() { return "No breaking changes in {total}.\n" }
-
+pub fn text(affected: Map<Text, Damage>, operation_count: Size, accepted_count: Size = 0) -> Text {
   var report = ""
   for name, damage in affected {
     report.add("operation {spelled(name)}\n")
@@ -22,7 +19,19 @@ pub fn text(affected: Map<Text, Damage>, operation_count: Size) -> Text {
     report.add("\n")
   }
 
-  report + "Breaking changes in {affected.size.with_commas()} of {total}.\n"
+  report + summary(affected.size, accepted_count, operation_count)
+}
+
+fn summary(broken_count: Size, accepted_count: Size, operation_count: Size) -> Text {
+  total = operation_count.with_noun("operation", "operations")
+  broken = "{broken_count.with_commas()} of {total}"
+  accepted = "Accepted changes in {accepted_count.with_commas()} of {total}."
+  match (accepted_count, broken_count) {
+    (0, 0) => "No breaking changes in {total}.\n"
+    (0, _) => "Breaking changes in {broken}.\n"
+    (_, 0) => "{accepted}\nNo other breaking changes.\n"
+    else => "{accepted}\nOther breaking changes in {broken}.\n"
+  }
 }
 
 fn paragraph(finding: Finding) -> Text {
