@@ -2,8 +2,11 @@
 // the sender's description allows, and has the reader's description validate each one.
 import random { Rng }
 import scan
+import ./acceptance { Outcome }
+import ./changes { Wording }
+import ./description { Description }
 import ./findings { Finding }
-import ./judge { Problem, Side }
+import ./judge { Problem, Side, Step }
 import ./report
 import ./resolve
 import ./verdict { Damage }
@@ -530,4 +533,173 @@ test "the report has every affected operation, with each finding and each of its
   expected.push("{summary} 3 operations.")
   lines = report.text(affected, type_count).lines().map(line => copy line)
   expect lines.map(line => if line.starts_with("    ") { "*" } else { copy line }) == expected
+}
+
+// ## Listing and accepting changes
+
+// A service, and how it's written. An operation that's inlined writes out its type in place.
+data Layout { service: Service, names: List<Text>, is_inlined: List<Bool>, operations: List<Size> }
+
+fn random_layout(edit rng: Rng, service: Service) -> Layout {
+  var names: List<Text> = ["A", "B", "C", "D"]
+  if rng.chance(0.3) { rng.shuffle(edit names) }
+  Layout {
+    service,
+    names,
+    is_inlined: List.filled_by(type_count, _ => rng.chance(0.3)),
+    operations: rng.sample([0, 1, 2], if rng.chance(0.3) { 2 } else { 3 }),
+  }
+}
+
+fn Layout.message(self, id: Size) -> Form {
+  if @is_inlined[id] { @service[id] } else { :named(id) }
+}
+
+fn Layout.read(self, edit rng: Rng) -> Description {
+  var text = ""
+  for id, form in @service {
+    text.add("type {@names[id]} = {written_form(edit rng, @names, form)}\n")
+  }
+
+  for id in @operations {
+    message = written_form(edit rng, @names, @message(id))
+    text.add("operation op{id} \{ request: {message}, response: {message} }\n")
+  }
+
+  resolve.read(text)
+}
+
+// Follows a path from `form`, which is written at `place`, and starts afresh at each type's name.
+fn Layout.place_after(self, place: Str, form: Form, path: [Step]) -> Text {
+  if form is :named(id) { return @place_after("type {@names[id]}", @service[id], path) }
+  step = path.first() else return place
+  match (form, step) {
+    (:list(_, item), :item) => @place_after("{place}[]", item, path[1..])
+    (:record(members), :field(name)) | (:choice(members), :case(name)) => {
+      member = members.first_where(each => each.name == name) else panic("the path is real")
+      inner = if step is :case(_) { "{place}<{name}>" } else { "{place}.{name}" }
+      @place_after(inner, member.form, path[1..])
+    }
+    else => panic("the path is real")
+  }
+}
+
+// Works a finding's line out from its paths, which all have to give the same one.
+fn line_of(finding: Finding, id: Size, before: Layout, after: Layout) -> Text {
+  field: Text = match finding.problem {
+    :absent_field(name) | :optional_field(name) | :unknown_field(name) => ".{name}"
+    else => ""
+  }
+
+  places = Set.of(finding.paths.map(path => {
+    was = before.place_after("operation op{id}", before.message(id), path) + field
+    now = after.place_after("operation op{id}", after.message(id), path) + field
+    if was == now { was } else { "{was}, now {now}" }
+  }))
+
+  [place] = places.keys() else panic("a change has one place")
+  "{place} ({finding.side.name}): {report.change(finding.side, finding.problem)}"
+}
+
+// A finding in one operation, or that operation's removal.
+data Break { operation: Text, finding: Finding?, line: Text }
+data Release { published: Description, proposed: Description, breaks: List<Break> }
+
+fn random_breaks(edit rng: Rng) -> Release {
+  (old_service, new_service) = random_release(edit rng)
+  before = random_layout(edit rng, old_service)
+  after = random_layout(edit rng, new_service)
+  published = before.read(edit rng)
+  proposed = after.read(edit rng)
+  affected = verdict.check(published, proposed, 20)
+  var breaks = List<Break>()
+  for id in before.operations {
+    operation = "op{id}"
+    if not after.operations.has(id) {
+      line = "operation {operation}: The operation was removed."
+      breaks.push(Break { operation, finding: none, line })
+    } else if affected.get(operation) is some(:changed(found)) {
+      for finding in found {
+        breaks.push(Break { operation, finding, line: line_of(finding, id, before, after) })
+      }
+    }
+  }
+
+  Release { published, proposed, breaks }
+}
+
+fn Release.accepting(self, file: Str) -> Outcome {
+  acceptance.check(@published, @proposed, 20, acceptance.read(file))
+}
+
+fn Release.list(self, file: Str = "") -> Text {
+  changes.list(@accepting(file).left, Wording(@published, @proposed))
+}
+
+fn plain_list(breaks: [Break]) -> Text {
+  lines = Set.of(breaks.map(each => copy each.line)).keys().sorted_by(line => copy line.bytes)
+  entries = lines.map(line => {
+    operations = breaks.filter(each => each.line == line).map(each => copy each.operation)
+    "# Breaks {operations.join(", ")}\n{line}\n"
+  })
+
+  entries.join("")
+}
+
+test "the list has a line for each change, at the place that its paths lead to" (seed: u64) {
+  var rng = random.new(seed)
+  release = random_breaks(edit rng)
+  expect release.list() == plain_list(release.breaks)
+
+  // If two changes shared a line, accepting one would hide the other.
+  for first in release.breaks {
+    for second in release.breaks {
+      if (first.finding, second.finding) is (some(a), some(b)) {
+        expect (first.line == second.line)
+          == (a.side == b.side and a.pair == b.pair and a.problem == b.problem)
+      }
+    }
+  }
+}
+
+test "the whole list makes a release pass, and without any one line it fails on that" (seed: u64) {
+  var rng = random.new(seed)
+  release = random_breaks(edit rng)
+  saved = release.list()
+  outcome = release.accepting(saved)
+  expect outcome.left.is_empty() and outcome.stale_lines.is_empty()
+  for line in Set.of(release.breaks.map(each => copy each.line)) {
+    expect release.list(saved.replace("\n{line}\n", "\n"))
+      == plain_list(release.breaks.filter(each => each.line == line))
+  }
+}
+
+fn Break.is_accepted_by(self, line: Str) -> Bool {
+  line.trim_prefix("only in {@operation}: ") == @line
+}
+
+// Some of the lines come from another release, or name an operation that their change doesn't
+// break.
+test "a file takes out just what its lines accept, and the other lines are stale" (seed: u64) {
+  var rng = random.new(seed), lines = List<Text>()
+  release = random_breaks(edit rng)
+  for each in release.breaks + random_breaks(edit rng).breaks {
+    if rng.chance(0.2) { lines.push(each.line) }
+    if rng.chance(0.4) { lines.push("only in op{rng.below(type_count)}: {each.line}") }
+  }
+
+  rng.shuffle(edit lines)
+  accepted = release.breaks.filter(each => lines.any(line => each.is_accepted_by(line)))
+  left = release.breaks.filter(each => not accepted.has(each))
+  outcome = release.accepting(lines.join("\n"))
+  expect outcome.accepted_count == Set.of(accepted.map(each => copy each.operation)).size
+  expect outcome.left.keys() == Set.of(left.map(each => copy each.operation)).keys()
+  for name, harm in outcome.left {
+    found = left.filter(each => each.operation == name).filter_map(each => each.finding)
+    expect harm == if found.is_empty() { Damage.removed } else { :changed(found) }
+  }
+
+  expect outcome.stale_lines == List.filled_by(lines.size, at => at + 1).filter(number => {
+    not release.breaks.any(each => each.is_accepted_by(lines[number - 1]))
+  })
 }
