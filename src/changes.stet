@@ -12,6 +12,8 @@ pub fn Wording.new(published: Description, proposed: Description) -> Wording {
 }
 
 pub fn Wording.line(self, change: Change) -> Text {
+  claim result.starts_with("type ") or result.starts_with("operation ")
+
   match change {
     :removal(operation) => "operation {report.spelled(operation)}: {report.removal}"
     :fault(side, pair, problem) => {
@@ -40,10 +42,53 @@ pub fn list(affected: Map<Text, Damage>, wording: Wording) -> Text {
   text
 }
 
-fn operations_by_line(affected: Map<Text, Damage>, wording: Wording) -> Map<Text, List<Text>> {
+// Whether this is the line of a change in this operation.
+pub spec fn is_line_in(
+  line: Text,
+  name: Text,
+  affected: Map<Text, Damage>,
+  wording: Wording,
+) -> Bool {
+  any change: Change {
+    verdict.reports(affected, name, change) and wording.line(change) == line
+  }
+}
+
+pub spec fn has_entry(broken: Map<Text, List<Text>>, line: Text, name: Text) -> Bool {
+  broken.get(line) is some(names) and names.has(name)
+}
+
+pub fn operations_by_line(affected: Map<Text, Damage>, wording: Wording) -> Map<Text, List<Text>> {
+  claim every line: Text {
+    every name: Text {
+      has_entry(result, line, name) == is_line_in(line, name, affected, wording)
+    }
+  }
+
+  claim every line, names in result { names.size > 0 and not line.starts_with("only in ") }
+
   var broken = Map<Text, List<Text>>()
   for name, damage in affected {
-    for change in damage.changes(name) { broken.get_or_insert(wording.line(change), []).push(name) }
+    invariant every line: Text {
+      every done: Text {
+        has_entry(broken, line, done)
+          == (not _rest.has(done) and is_line_in(line, done, affected, wording))
+      }
+    }
+
+    spec before = broken
+    all = damage.changes(name)
+    for at, change in all {
+      invariant every line: Text {
+        every done: Text {
+          has_entry(broken, line, done)
+            == (has_entry(before, line, done)
+              or (done == name and any earlier in all[..at] { wording.line(earlier) == line }))
+        }
+      }
+
+      broken.get_or_insert(wording.line(change), []).push(name)
+    }
   }
 
   broken

@@ -4,7 +4,7 @@
 import cli
 import io
 import scan
-import ./acceptance { Outcome }
+import ./acceptance { Line, Outcome }
 import ./changes { Wording }
 import ./description { Description }
 import ./findings { MaxPaths }
@@ -66,14 +66,48 @@ fn load(file: cli.File) -> Description {
   }
 }
 
-fn check_accepting(
-  published: Description,
-  proposed: Description,
-  max_paths: MaxPaths,
-  file: cli.File,
-) -> Outcome {
+fn load_accepted(file: cli.File) -> List<Line> {
+  claim if succeeds {
+    any io.read_text(path, _) returned contents {
+      path == file.path() and result == acceptance.read(contents)
+    }
+  }
+
   text = io.read_text(file.path()) catch e { fail Trouble { message: "{e.unquoted()}" } }
-  outcome = acceptance.check(published, proposed, max_paths, acceptance.read(text))
+  acceptance.read(text)
+}
+
+fn compare(options: Options, published: Description, proposed: Description) -> Outcome {
+  proved require meaning.is_well_formed(published.shapes), meaning.is_well_formed(proposed.shapes)
+  claim if succeeds {
+    if options.accept is some(file) {
+      any load_accepted(named) returned lines {
+        named == file
+          and result.left.is_empty() == acceptance.signs_off_all(published, proposed, lines)
+      }
+    } else {
+      result.left.is_empty() == meaning.breaks_nothing(published, proposed)
+    }
+  }
+
+  claim if succeeds {
+    if options.accept is some(file) {
+      any load_accepted(named) returned lines {
+        named == file
+          and identical(
+            result,
+            acceptance.check(published, proposed, options.paths_needed(), lines),
+          )
+      }
+    } else {
+      identical(result.left, verdict.check(published, proposed, options.paths_needed()))
+        and result.accepted_count == 0
+    }
+  }
+
+  file = options.accept
+    else return Outcome { left: verdict.check(published, proposed, options.paths_needed()) }
+  outcome = acceptance.check(published, proposed, options.paths_needed(), load_accepted(file))
   for number in outcome.stale_lines {
     io.print_error("breakcheck: {file.text()}:{number}: accepts nothing")
   }
@@ -82,41 +116,55 @@ fn check_accepting(
 }
 
 fn run(options: Options) -> u8 {
-  // There's no verdict without both descriptions, and it's 0 just if every operation keeps working.
+  // There's no verdict without both descriptions. It's 0 just if every operation keeps working, or
+  // with --accept, just if each change that breaks one has a line in that file.
   claim if succeeds {
     any load(first) returned published {
       any load(second) returned proposed {
         first == options.published
           and second == options.proposed
-          and result == if meaning.breaks_nothing(published, proposed) { 0 } else { 1 }
+          and if options.accept is some(file) {
+            any load_accepted(third) returned lines {
+              third == file
+                and result
+                  == if acceptance.signs_off_all(published, proposed, lines) { 0 } else { 1 }
+            }
+          } else {
+            result == if meaning.breaks_nothing(published, proposed) { 0 } else { 1 }
+          }
       }
     }
   }
 
-  // What's printed is the report of that same comparison.
+  // What's printed is the report, or the list, of that same comparison.
   claim if succeeds {
-    any verdict.check(before, after, max_paths) returned found {
+    any compare(given, before, after) returned outcome {
       (any load(first) returned published {
         first == options.published and identical(before, published)
       })
         and (any load(second) returned proposed {
           second == options.proposed and identical(after, proposed)
         })
-        and max_paths == options.max_paths
-        and any report.text(reported, _, _) returned words {
-          identical(reported, found) and io.printed() == words.bytes
+        and given == options
+        and if options.changes {
+          any changes.list(listed, wording) returned words {
+            identical(listed, outcome.left)
+              and identical(wording, Wording(before, after))
+              and io.printed() == words.bytes
+          }
+        } else {
+          any report.text(reported, _, accepted_count) returned words {
+            identical(reported, outcome.left)
+              and accepted_count == outcome.accepted_count
+              and io.printed() == words.bytes
+          }
         }
     }
   }
 
   published = load(options.published)
   proposed = load(options.proposed)
-  outcome = if options.accept is some(file) {
-    check_accepting(published, proposed, options.paths_needed(), file)
-  } else {
-    Outcome { left: verdict.check(published, proposed, options.paths_needed()) }
-  }
-
+  outcome = compare(options, published, proposed)
   output = if options.changes {
     changes.list(outcome.left, Wording(published, proposed))
   } else {

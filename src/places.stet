@@ -35,6 +35,8 @@ fn parts(shape: Shape) -> List<(Step, ShapeId)> {
 }
 
 pub fn Places.text(self, shape: ShapeId) -> Text {
+  claim result.starts_with("type ") or result.starts_with("operation ")
+
   match @origins[shape] {
     :whole_type(name) => "type {name}"
     :whole_message(operation) => "operation {report.spelled(operation)}"

@@ -16,9 +16,47 @@ pub type Change = removal(operation: Text) | fault(Side, Pair, Problem)
 pub fn change_of(finding: Finding) -> Change { :fault(finding.side, finding.pair, finding.problem) }
 
 pub fn Damage.changes(self, operation: Text) -> List<Change> {
+  claim every change: Change { result.has(change) == @has(operation, change) }
+
   match self {
     :removed => [:removal(operation)]
     :changed(found) => found.map(change_of)
+  }
+}
+
+// Whether the change breaks this operation, at any depth.
+pub spec fn Change.breaks(self, published: Description, proposed: Description, name: Text) -> Bool {
+  before = published.operations.get(name) else return false
+  after = proposed.operations.get(name) else return self == :removal(name)
+  :fault(side, pair, problem) = self else return false
+  Comparison(side, published, proposed).has_problem(pair, problem) and any route: Route {
+    Comparison(side, published, proposed).follow(comparison.root(side, before, after), route.steps)
+      == pair
+  }
+}
+
+pub spec fn Damage.has(self, operation: Text, change: Change) -> Bool {
+  match self {
+    :removed => change == :removal(operation)
+    :changed(found) => any finding in found { change_of(finding) == change }
+  }
+}
+
+// Whether a verdict has this change in this operation.
+pub spec fn reports(affected: Map<Text, Damage>, name: Text, change: Change) -> Bool {
+  affected.get(name) is some(damage) and damage.has(name, change)
+}
+
+// Whether a verdict has each change in just the operations that it breaks.
+pub spec fn is_exact(
+  affected: Map<Text, Damage>,
+  published: Description,
+  proposed: Description,
+) -> Bool {
+  every name: Text {
+    every change: Change {
+      reports(affected, name, change) == change.breaks(published, proposed, name)
+    }
   }
 }
 
@@ -117,6 +155,8 @@ pub fn check(
     every name, damage in result { damage.is_real(published, proposed, name) }
   }
 
+  claim is_exact(result, published, proposed)
+
   requests = check_side(:request, published, proposed, max_paths)
   responses = check_side(:response, published, proposed, max_paths)
   prove every name, _ in published.operations {
@@ -131,6 +171,12 @@ pub fn check(
   for name, _ in published.operations {
     invariant every done, _ in published.operations {
       _rest.has(done) or affected.has(done) or keeps_working(published, proposed, done)
+    }
+
+    invariant every done, _ in published.operations {
+      _rest.has(done)
+        or affected.has(done)
+        or (proposed.operations.has(done) and not requests.has(done) and not responses.has(done))
     }
 
     invariant every done, damage in affected { damage.is_right(published, proposed, done) }
@@ -158,6 +204,18 @@ pub fn check(
   } by {
     prove every name, damage in affected { damage.is_real(published, proposed, name) } by {
       right_damage_is_real(damage, published, proposed, name)
+    }
+  }
+
+  prove every name: Text {
+    every change: Change {
+      reports(affected, name, change) == change.breaks(published, proposed, name)
+    }
+  } by {
+    if affected.get(name) is some(damage) {
+      right_damage_has_each_change(damage, published, proposed, name, change)
+    } else if published.operations.has(name) {
+      no_findings_means_no_change(published, proposed, name, change)
     }
   }
 

@@ -107,3 +107,50 @@ proof fn right_damage_is_real(
     )
   }
 }
+
+proof fn right_damage_has_each_change(
+  damage: Damage,
+  published: Description,
+  proposed: Description,
+  name: Text,
+  change: Change,
+) {
+  require damage.is_right(published, proposed, name)
+  claim damage.has(name, change) == change.breaks(published, proposed, name)
+
+  if damage is :changed(found)
+      and change is :fault(side, pair, problem)
+      and published.operations.get(name) is some(before)
+      and proposed.operations.get(name) is some(after) {
+    messages = Comparison(side, published, proposed)
+    root = comparison.root(side, before, after)
+    prove every finding in found {
+      if change_of(finding) == change { change.breaks(published, proposed, name) }
+    } by {
+      prove messages.follow(root, Route { steps: finding.paths[0] }.steps) == pair
+    }
+
+    prove every route: Route {
+      if messages.follow(root, route.steps) == pair and messages.has_problem(pair, problem) {
+        damage.has(name, change)
+      }
+    } by {
+      prove messages.leads_to(root, route, problem)
+    }
+  }
+}
+
+proof fn no_findings_means_no_change(
+  published: Description,
+  proposed: Description,
+  name: Text,
+  change: Change,
+) {
+  require published.operations.get(name) is some(before)
+    and proposed.operations.get(name) is some(after)
+    and every side: Side {
+      are_right([], Comparison(side, published, proposed), comparison.root(side, before, after))
+    }
+
+  claim not change.breaks(published, proposed, name)
+}
