@@ -122,20 +122,8 @@ proof fn right_damage_has_each_change(
       and change is :fault(side, pair, problem)
       and published.operations.get(name) is some(before)
       and proposed.operations.get(name) is some(after) {
-    messages = Comparison(side, published, proposed)
-    root = comparison.root(side, before, after)
     prove every finding in found {
       if change_of(finding) == change { change.breaks(published, proposed, name) }
-    } by {
-      prove messages.follow(root, Route { steps: finding.paths[0] }.steps) == pair
-    }
-
-    prove every route: Route {
-      if messages.follow(root, route.steps) == pair and messages.has_problem(pair, problem) {
-        damage.has(name, change)
-      }
-    } by {
-      prove messages.leads_to(root, route, problem)
     }
   }
 }
