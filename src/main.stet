@@ -33,6 +33,8 @@ Options is cli.Cli {
 
 // The list of changes shows no paths, so it asks for as few as it can.
 fn Options.paths_needed(self) -> MaxPaths {
+  claim @changes or result == @max_paths
+
   if @changes { 1 } else { @max_paths }
 }
 
