@@ -59,3 +59,4 @@
 - Each copy of a stale line gets its own warning. Warnings come in the file's order, before the report
   or the list, and there are none if a file is refused.
 - An empty file of accepted changes is valid, and accepts nothing.
+- If `--accept` is given twice, only the last file is read.

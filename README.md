@@ -28,6 +28,70 @@ prints
 It exits with 0 if nothing breaks, 1 if something does, and 2 if it couldn't tell, such as when a
 description has a mistake in it. If it runs out of memory, it exits with 102.
 
+## Accepting the breaks that you intend
+
+Say that the shop above means to shorten its postcodes and to add refunds. First list each change
+once, in place of the report:
+
+    tmp/main examples/published.api examples/proposed.api --changes
+
+prints
+
+    # Breaks place_order
+    type Address.postcode (request): The maximum length was 10, and is now 8.
+    # Breaks get_order
+    type Line.quantity (response): The maximum was 100, and is now 500.
+    # Breaks get_order
+    type Status (response): The case refunded was added.
+
+Save that list, and delete what you don't intend. examples/accepted.txt is what's left:
+
+    # The warehouse needs shorter postcodes.
+    type Address.postcode (request): The maximum length was 10, and is now 8.
+    # Every client of get_order already handles refunds.
+    only in get_order: type Status (response): The case refunded was added.
+
+Then have the release gate run
+
+    tmp/main examples/published.api examples/proposed.api --accept examples/accepted.txt
+
+It still exits with 1, and reports just the accident:
+
+    operation get_order
+      response.lines[].quantity
+        The maximum was 100, and is now 500.
+        Old clients may receive a number above 100, which they don't expect.
+
+    Accepted changes in 2 of 3 operations.
+    Other breaking changes in 1 of 3 operations.
+
+With `--changes` too, it lists just what's left, and the operations that this still breaks:
+
+    # Breaks get_order
+    type Line.quantity (response): The maximum was 100, and is now 500.
+
+Put the quantity back, or add its line to the file, and the gate exits with 0:
+
+    Accepted changes in 2 of 3 operations.
+    No other breaking changes.
+
+Once the release is published, empty the file. A line that's stale or mistyped gets a warning such as
+`breakcheck: examples/accepted.txt:2: accepts nothing`, which doesn't alter the exit code.
+
+- A line has a change's place, its direction and the report's sentence. A change that breaks both
+  directions has two lines. A removed operation's is `operation cancel: The operation was removed.`
+- The place is the type or the operation whose published declaration writes the changed thing, and
+  then the steps inside it, as in a path. With `type A = B`, it's in B. If the proposed place reads
+  differently, it follows, as in `type Id, now type Order.id (response): …`.
+- The list is sorted by its lines' bytes, and names operations in their published order.
+  `--max-paths` doesn't affect it, and the exit code is the report's.
+- A line in the file accepts the change whose line is exactly the same, in every operation. With
+  `only in NAME: ` in front, it does so in that one alone. NAME is spelled as in the report. Lines may
+  repeat or overlap.
+- Blank lines and those that start with `#` are ignored. So are spaces and tabs at either end of a
+  line, CR before LF, and a byte-order mark. If the file can't be read, or isn't UTF-8, the exit code
+  is 2.
+
 ## Descriptions
 
 A description is a UTF-8 file of types and operations, in any order.
@@ -94,7 +158,7 @@ In a path, `.name` is a field, `[]` is a list's item and `<name>` is what a choi
 `response.status<shipped>.to.postcode`. A change to a shared type is listed with each path that leads
 to it, shortest first. A path goes through each field of a recursive type only once, and at most 20
 are listed for one change in one message, or N with `--max-paths N`. If that leaves any out, the
-report says so. It never leaves out an operation or a change.
+report says so. It never leaves out an operation or a change, unless you've accepted it.
 
 - Of the paths that pass no field twice, a finding lists as many as the limit allows, or all of them
   if there are fewer. A choice's case and a list's item count as fields here.
@@ -122,6 +186,17 @@ old client is taken to ignore fields that it doesn't know.
 - **Names and order don't matter.** If the descriptions differ only in how their types are named,
   ordered and shared, no operation is found to be affected.
 
+With `--accept`, those hold apart from accepted changes. These are proved too, in src/acceptance.stet
+and src/changes.stet. They take the file's lines as read, and the wording of each change's line as
+given.
+
+- **Accepting one change hides no other.** An operation passes just if each change that breaks it, at
+  any depth, has its own line in the file, either plain or for that operation. Every other change
+  keeps its findings, unaltered. That no two changes have the same line is only tested.
+- **The list is just what a release needs.** It has the line of each change, with just the operations
+  that it breaks. A file of lines from the list passes if it has them all, and fails if it lacks any.
+  Printing the list and reading it back are only tested.
+
 These are proved of the code around it:
 
 - A limit is read as the exact value of its decimal. Limits are ordered, and called whole, just as
@@ -130,9 +205,11 @@ These are proved of the code around it:
   and allows some finite message (`read` in src/resolve.stet). That's all that the proof of no false
   alarms needs.
 - Given two files to compare, the command exits with 0 or 1 only if it accepted both descriptions,
-  and then with 0 just if every operation keeps working. Otherwise it exits with 2 (src/main.stet).
-  The descriptions are read from the whole of the two files that were named, in that order, and
-  what's printed with a 0 or a 1 is the report on their findings.
+  and then with 0 just if every operation keeps working. With `--accept`, it also has to have read
+  that file, and exits with 0 just if each change is accepted wherever it breaks. Otherwise it exits
+  with 2 (src/main.stet). The descriptions are read from the whole of the two files that were named,
+  in that order, and what's printed with a 0 or a 1 is the report, or the list, of their findings
+  that aren't accepted.
 
 The proofs cover runs that finish without a panic. The rest is only tested:
 
@@ -146,7 +223,11 @@ The proofs cover runs that finish without a panic. The rest is only tested:
 - The whole way from text to findings. A model builds real messages for generated releases, whose
   limits may be negative, fractional or 24 digits long, and validates them. It follows every path
   that's reported, and looks four steps deep for any that's missing.
+- Each change's place and line, the list's order, what's ignored in a file of accepted changes, the
+  warnings, and the count of operations with something accepted. The model works places out from the
+  findings' paths, and accepts random lines. Lines with odd names are saved and read back.
 - That the checker finishes, in good time and without a panic. Scripts run it on 2,000 types that
   all lead to each other, on a chain of 100,000, on chains of 50,000 that are shared in 16 ways, and
   on 2,000 changes below a recursive type. Each of those changes needs a search of its own, so that
-  time grows with the square of their number.
+  time grows with the square of their number. Both options are run on 900 linked types with 600
+  operations and 30 edits, and on 50,000 changes in one record.

@@ -5,6 +5,7 @@ import ./reading
 
 const published: Str = embed "../examples/published.api"
 const proposed: Str = embed "../examples/proposed.api"
+const accepted: Str = embed "../examples/accepted.txt"
 const expected_report: Str = embed "../examples/report.txt"
 
 fn with_tool(scene: fn()) {
@@ -508,5 +509,35 @@ test "with --accept, any file that can't be read is refused, with no report" wit
     write_file("new", "type A = B")
     expect run_accepting(shop_changes, arguments)
       == refusal("new:1:10: the type `B` isn't declared")
+  })
+}
+
+test "the release in README.md goes as it says" with scenarios {
+  quantity =
+    "# Breaks get_order\n" + "type Line.quantity (response): The maximum was 100, and is now 500.\n"
+  count = "Accepted changes in 2 of 3 operations.\n"
+  with_tool(() => {
+    expect run_command("old new --changes").stdout
+      == "# Breaks place_order\n{shorter_postcode}\n{quantity}"
+        + "# Breaks get_order\ntype Status (response): The case refunded was added.\n"
+    expect run_accepting(accepted) == CommandResult {
+      exit_code: 1,
+      stdout: """
+        operation get_order
+          response.lines[].quantity
+            The maximum was 100, and is now 500.
+            Old clients may receive a number above 100, which they don't expect.
+
+        {count}Other breaking changes in 1 of 3 operations.
+
+        """,
+    }
+
+    expect run_accepting(accepted, "old new --changes")
+      == CommandResult { exit_code: 1, stdout: quantity }
+    passed = CommandResult { stdout: "{count}No other breaking changes.\n" }
+    expect run_accepting(accepted + quantity) == passed
+    write_file("new", proposed.replace("1..500", "1..100"))
+    expect run_accepting(accepted) == passed
   })
 }
