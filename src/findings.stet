@@ -178,7 +178,7 @@ pub fn Breakage.findings(self, root: Pair, max_paths: MaxPaths) -> List<Finding>
     routes = @routes_to(search, start, id, crowded, max_paths)
     added = @places[id].problems.map(problem => Finding {
       side: @comparison.side,
-      pair: @broken.keys()[id],
+      pair: @broken.key_at(id),
       problem,
       paths: routes.map(route => @path_along(route)),
       has_more_paths: has_more_paths.has(id),

@@ -87,6 +87,20 @@ expect_breaking
 expect_lines 2001 '^  request\.near\.'
 expect_lines 2001 '^  request\.far\.'
 
+# 300,000 changes in one record.
+wide() {
+  awk -v leaf="$1" 'BEGIN {
+    print "operation wide { request: T, response: {} }\ntype T = {"
+    for (i = 0; i < 300000; i++) printf "f%d: %s\n", i, leaf
+    print "}"
+  }'
+}
+
+wide text > old
+wide boolean > new
+expect_breaking
+expect_lines 300000 'This was text, and is now a boolean'
+
 # The deepest nesting that can be written without names.
 nest() {
   awk -v leaf="$1" 'BEGIN {
