@@ -1,10 +1,11 @@
 # Notes
 
 ## Open questions
-- **Is it one change when several fields move from one named type to another?** Here it is, since the
-  places in both descriptions are the same. If `id` and `buyer` were each an `Id` and are now each a
-  `Serial`, there's one line, `type Id, now type Serial (response): …`. It accepts both fields, and
-  a third that's moved the same way later. Only `only in` can narrow it.
+- **May one short line accept several changes?** Here it may not, since rules 9 and 10 outrank the
+  ticket. If `id` and `buyer` were each an `Id`, and are now each written out as an integer, those are
+  two changes, and `type Id (response): …` fits both. Had you signed off `id`, it would hide `buyer`.
+  So it accepts neither, and gets the warning. They need their full lines, or `only in` if they're in
+  different operations. This also goes for a type that's split, or written out in two places.
 
 ## Rules that must always hold
 1. If the checker passes an operation, the service still accepts every request that my old client
@@ -24,6 +25,9 @@
    at any depth, has a line for exactly that change and direction, which applies to that operation.
 10. Accepting everything that `--changes` lists makes the release pass, and leaving out any one
     change makes it fail.
+11. If a release passes, and none of my lines has a `, now` part, it still passes after I rename a type
+    in the proposed description.
+12. A file that made a release pass before there were short lines still does.
 
 ## Other rules
 - Descriptions are in the checker's own language. It doesn't read OpenAPI or Protocol Buffers.
@@ -54,6 +58,13 @@
 - Operations are reported in their published order, each with its request's findings first.
 - A length's limit has no decimal point, and has to fit in a signed 64-bit integer.
 - Types can be written inside one another 1,000 deep. Named types can nest to any depth.
+- When several fields move from one named type to the same new one, that's one change, with one line.
+- A short line, which leaves out `, now PLACE`, accepts a change only if it fits no other: in the whole
+  release, or with `only in`, in that operation. Changes that other lines accept count too.
+- A change whose place reads the same in both descriptions has no `, now` part. Its line accepts it,
+  and only it, whatever else those words fit.
+- While the file needs such a line with no `only in`, the same words after `only in` accept no other
+  change. Otherwise the release would pass until a rename made the first line short, against rule 11.
 - In a file of accepted changes, only LF ends a line, and a `#` later in a line is part of it.
 - `only in "ping": ` accepts nothing, since the report spells that name without quotes.
 - Each copy of a stale line gets its own warning. Warnings come in the file's order, before the report
