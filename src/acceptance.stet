@@ -121,6 +121,7 @@ fn match_lines(lines: [Line], affected: Map<Text, Damage>, wording: Wording) -> 
   }
 
   written = Set.of(lines.map(line => copy line.text))
+  shared = shared_short_lines(all_changes(affected), wording)
   var matches = Matches {}
   for name, damage in affected {
     invariant every done: Text {
@@ -134,12 +135,18 @@ fn match_lines(lines: [Line], affected: Map<Text, Damage>, wording: Wording) -> 
 
     var gone = Set<Change>()
     all = damage.changes(name)
+    shared_here = shared_short_lines(all, wording)
     for at, change in all {
       invariant every done: Change {
         gone.has(done) == (all[..at].has(done) and accepts(lines, done, name, wording))
       }
 
-      used = lines_that_accept(change, name, wording).filter(line => written.has(line))
+      full = wording.line(change)
+      short = wording.short_line(change)
+      var used: List<Text> = [only_in(name, full), full]
+      if not shared_here.has(short) { used.push(only_in(name, short)) }
+      if not shared.has(short) { used.push(short) }
+      used.retain(line => written.has(line))
       if not used.is_empty() { gone.add(change) }
       matches.used.extend(used)
     }
@@ -150,9 +157,24 @@ fn match_lines(lines: [Line], affected: Map<Text, Damage>, wording: Wording) -> 
   matches
 }
 
-fn lines_that_accept(change: Change, operation: Text, wording: Wording) -> List<Text> {
-  line = wording.line(change)
-  ["only in {report.spelled(operation)}: {line}", line]
+fn only_in(operation: Text, line: Text) -> Text { "only in {report.spelled(operation)}: {line}" }
+
+fn all_changes(affected: Map<Text, Damage>) -> List<Change> {
+  var all = Set<Change>()
+  for name, damage in affected { all.extend(damage.changes(name)) }
+  all.keys()
+}
+
+// Returns the short lines that fit more than one of these changes. Such a line doesn't say which
+// was intended, so it would let one change hide another.
+fn shared_short_lines(all: [Change], wording: Wording) -> Set<Text> {
+  var first = Map<Text, Change>(), shared = Set<Text>()
+  for change in all {
+    short = wording.short_line(change)
+    if first.get_or_insert(short, change) != change { shared.add(short) }
+  }
+
+  shared
 }
 
 fn without(

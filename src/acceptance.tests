@@ -62,3 +62,66 @@ test "a saved line accepts just its own change, with any name that can be writte
     and not name.chars.any(c => c.is_unsafe_to_print())
   if is_writable and name != "other" { expect_own_lines(name) }
 }
+
+// ## Short lines that fit several changes
+
+const id_line = "type Id (response): This was text, and is now an integer."
+
+fn moved_id_line(place: Str) -> Text { id_line.replace(" (", ", now {place} (") }
+
+// In the proposed description, Id and Key are integers, and the three fields have these types.
+fn with_ids(id: Str, buyer: Str, seller: Str) -> (Description, Description) {
+  operations = `
+    operation a { request: {}, response: { id: ID } }
+    operation b { request: {}, response: { buyer: BUYER, seller: SELLER } }
+    `
+  before = operations.replace("ID", "Id").replace("BUYER", "Id").replace("SELLER", "Id")
+  after = operations.replace("ID", id).replace("BUYER", buyer).replace("SELLER", seller)
+  (
+    resolve.read("type Id = text {before}"),
+    resolve.read("type Id = integer type Key = integer {after}"),
+  )
+}
+
+// Returns the changes that are left, as their operations and lines, and the stale lines' numbers.
+fn left_by(release: (Description, Description), file: [Text]) -> (List<Text>, List<Int>) {
+  (published, proposed) = release
+  outcome = check(published, proposed, 1, read(file.join("\n")))
+  wording = Wording(published, proposed)
+  var left = List<Text>()
+  for name, damage in outcome.left {
+    left += damage.changes(name).map(change => "{name}: {wording.line(change)}")
+  }
+
+  (left, outcome.stale_lines)
+}
+
+test "fields that move to the same new type are one change, which a short line accepts" {
+  expect left_by(with_ids("Key", "Key", "Key"), [id_line]) == ([], [])
+}
+
+test "a short line that fits two changes accepts neither, even if one has its full line" {
+  release = with_ids("text", "integer", "Key")
+  buyer = moved_id_line("operation b.buyer")
+  seller = moved_id_line("type Key")
+  short: Text = each(id_line, "only in b: {id_line}")
+  expect left_by(release, [short]) == (["b: {buyer}", "b: {seller}"], [1])
+  expect left_by(release, [short, buyer]) == (["b: {seller}"], [1])
+  expect left_by(release, [short, buyer, seller]) == ([], [1])
+}
+
+test "a change's full line doesn't accept another change as a short line" {
+  release = with_ids("text", "Id", "Key")
+  seller = moved_id_line("type Key")
+  line: Text = each(id_line, "only in b: {id_line}")
+  expect left_by(release, [line]) == (["b: {seller}"], [])
+  expect left_by(release, [line, seller]) == ([], [])
+}
+
+test "`only in` tells apart changes that are in different operations" {
+  release = with_ids("integer", "Key", "Key")
+  id = "a: {moved_id_line("operation a.id")}"
+  expect left_by(release, [id_line]) == ([id, "b: {moved_id_line("type Key")}"], [1])
+  expect left_by(release, [id_line, "only in b: {id_line}"]) == ([id], [1])
+  expect left_by(release, [id_line, "only in b: {id_line}", "only in a: {id_line}"]) == ([], [1])
+}

@@ -1,6 +1,7 @@
 // Gives each change one line, which is the same in every operation that it breaks. Users keep these
 // lines in files to accept changes, so no two changes may share one, and their wording has to last.
-import ./description { Description }
+import ./description { Description, ShapeId }
+import ./judge { Pair, Problem, Side }
 import ./places { Places }
 import ./report
 import ./verdict { Change, Damage }
@@ -14,21 +15,35 @@ pub fn Wording.new(published: Description, proposed: Description) -> Wording {
 pub fn Wording.line(self, change: Change) -> Text {
   claim result.starts_with("type ") or result.starts_with("operation ")
 
+  :fault(side, pair, problem) = change else return @short_line(change)
+  was = @published.text(published_shape(side, pair)) + report.field_suffix(problem)
+  now = @proposed.text(proposed_shape(side, pair)) + report.field_suffix(problem)
+  fault_line(if was == now { was } else { "{was}, now {now}" }, side, problem)
+}
+
+// The line without its `, now PLACE`. Several changes may share this one.
+pub fn Wording.short_line(self, change: Change) -> Text {
+  claim result.starts_with("type ") or result.starts_with("operation ")
+
   match change {
     :removal(operation) => "operation {report.spelled(operation)}: {report.removal}"
     :fault(side, pair, problem) => {
-      (before, after) = if side is :request {
-        (pair.sent, pair.read)
-      } else {
-        (pair.read, pair.sent)
-      }
-
-      was = @published.text(before) + report.field_suffix(problem)
-      now = @proposed.text(after) + report.field_suffix(problem)
-      place = if was == now { was } else { "{was}, now {now}" }
-      "{place} ({side.name}): {report.change(side, problem)}"
+      was = @published.text(published_shape(side, pair)) + report.field_suffix(problem)
+      fault_line(was, side, problem)
     }
   }
+}
+
+fn fault_line(place: Str, side: Side, problem: Problem) -> Text {
+  "{place} ({side.name}): {report.change(side, problem)}"
+}
+
+fn published_shape(side: Side, pair: Pair) -> ShapeId {
+  if side is :request { pair.sent } else { pair.read }
+}
+
+fn proposed_shape(side: Side, pair: Pair) -> ShapeId {
+  if side is :request { pair.read } else { pair.sent }
 }
 
 // Returns what `--changes` prints.

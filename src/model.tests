@@ -674,8 +674,21 @@ test "the whole list makes a release pass, and without any one line it fails on 
   }
 }
 
-fn Break.is_accepted_by(self, line: Str) -> Bool {
-  line.trim_prefix("only in {@operation}: ") == @line
+// No name here is quoted, so the line can just be cut.
+fn Break.short_line(self) -> Text {
+  (was, some(rest)) = @line.cut_text(", now ") else return @line
+  (_, some(change)) = rest.cut('(') else panic("a direction follows the place")
+  "{was} ({change}"
+}
+
+fn Break.fits(self, line: Str) -> Bool {
+  bare = line.trim_prefix("only in {@operation}: ")
+  bare == @line or bare == @short_line()
+}
+
+fn Release.accepts(self, line: Str, target: Break) -> Bool {
+  line.trim_prefix("only in {target.operation}: ") == target.line
+    or (target.fits(line) and @breaks.all(each => each.line == target.line or not each.fits(line)))
 }
 
 // Some of the lines come from another release, or name an operation that their change doesn't
@@ -684,12 +697,14 @@ test "a file takes out just what its lines accept, and the other lines are stale
   var rng = random.new(seed), lines = List<Text>()
   release = random_breaks(edit rng)
   for each in release.breaks + random_breaks(edit rng).breaks {
-    if rng.chance(0.2) { lines.push(each.line) }
-    if rng.chance(0.4) { lines.push("only in op{rng.below(type_count)}: {each.line}") }
+    for line in Set.of([copy each.line, each.short_line()]) {
+      if rng.chance(0.2) { lines.push(line) }
+      if rng.chance(0.4) { lines.push("only in op{rng.below(type_count)}: {line}") }
+    }
   }
 
   rng.shuffle(edit lines)
-  accepted = release.breaks.filter(each => lines.any(line => each.is_accepted_by(line)))
+  accepted = release.breaks.filter(each => lines.any(line => release.accepts(line, each)))
   left = release.breaks.filter(each => not accepted.has(each))
   outcome = release.accepting(lines.join("\n"))
   expect outcome.accepted_count == Set.of(accepted.map(each => copy each.operation)).size
@@ -700,6 +715,6 @@ test "a file takes out just what its lines accept, and the other lines are stale
   }
 
   expect outcome.stale_lines == List.filled_by(lines.size, at => at + 1).filter(number => {
-    not release.breaks.any(each => each.is_accepted_by(lines[number - 1]))
+    not release.breaks.any(each => release.accepts(lines[number - 1], each))
   })
 }
