@@ -122,6 +122,7 @@ fn match_lines(lines: [Line], affected: Map<Text, Damage>, wording: Wording) -> 
 
   written = Set.of(lines.map(line => copy line.text))
   shared = shared_short_lines(all_changes(affected), wording)
+  needed = needed_in_full(written, affected, wording)
   var matches = Matches {}
   for name, damage in affected {
     invariant every done: Text {
@@ -144,8 +145,11 @@ fn match_lines(lines: [Line], affected: Map<Text, Damage>, wording: Wording) -> 
       full = wording.line(change)
       short = wording.short_line(change)
       var used: List<Text> = [only_in(name, full), full]
-      if not shared_here.has(short) { used.push(only_in(name, short)) }
-      if not shared.has(short) { used.push(short) }
+      if not needed.has(short) {
+        if not shared_here.has(short) { used.push(only_in(name, short)) }
+        if not shared.has(short) { used.push(short) }
+      }
+
       used.retain(line => written.has(line))
       if not used.is_empty() { gone.add(change) }
       matches.used.extend(used)
@@ -175,6 +179,18 @@ fn shared_short_lines(all: [Change], wording: Wording) -> Set<Text> {
   }
 
   shared
+}
+
+// Returns the full lines that some operation relies on, since it has no `only in` copy of them.
+fn needed_in_full(written: Set<Text>, affected: Map<Text, Damage>, wording: Wording) -> Set<Text> {
+  var needed = Set<Text>()
+  for line, names in changes.operations_by_line(affected, wording) {
+    if written.has(line) and names.any(name => not written.has(only_in(name, line))) {
+      needed.add(line)
+    }
+  }
+
+  needed
 }
 
 fn without(

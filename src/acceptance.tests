@@ -125,3 +125,22 @@ test "`only in` tells apart changes that are in different operations" {
   expect left_by(release, [id_line, "only in b: {id_line}"]) == ([id], [1])
   expect left_by(release, [id_line, "only in b: {id_line}", "only in a: {id_line}"]) == ([], [1])
 }
+
+// With `Id`, the line without `only in` is a's full line. With `Key`, it fits a's change and b's.
+test "a file that would fail after a rename doesn't pass before it" {
+  release = with_ids(each("Id", "Key"), "integer", "text")
+  buyer = moved_id_line("operation b.buyer")
+  (left, _) = left_by(release, [id_line, "only in b: {id_line}"])
+  expect not left.is_empty()
+  expect left_by(release, ["only in a: {id_line}", "only in b: {id_line}"]) == ([], [])
+  expect left_by(release, ["only in a: {id_line}", "only in b: {id_line}", id_line]).0 == []
+  expect left_by(release, ["only in a: {id_line}", buyer]) == ([], [])
+}
+
+test "a line that's needed as a full one isn't also read as a short one" {
+  release = with_ids("Id", "integer", "text")
+  buyer = moved_id_line("operation b.buyer")
+  expect left_by(release, ["only in b: {id_line}"]) == (["a: {id_line}"], [])
+  expect left_by(release, [id_line, "only in b: {id_line}"]) == (["b: {buyer}"], [2])
+  expect left_by(release, [id_line, "only in b: {id_line}", buyer]) == ([], [2])
+}

@@ -608,7 +608,10 @@ data Release { published: Description, proposed: Description, breaks: List<Break
 fn random_breaks(edit rng: Rng) -> Release {
   (old_service, new_service) = random_release(edit rng)
   before = random_layout(edit rng, old_service)
-  after = random_layout(edit rng, new_service)
+  release_of(edit rng, before, random_layout(edit rng, new_service))
+}
+
+fn release_of(edit rng: Rng, before: Layout, after: Layout) -> Release {
   published = before.read(edit rng)
   proposed = after.read(edit rng)
   affected = verdict.check(published, proposed, 20)
@@ -686,9 +689,14 @@ fn Break.fits(self, line: Str) -> Bool {
   bare == @line or bare == @short_line()
 }
 
-fn Release.accepts(self, line: Str, target: Break) -> Bool {
-  line.trim_prefix("only in {target.operation}: ") == target.line
-    or (target.fits(line) and @breaks.all(each => each.line == target.line or not each.fits(line)))
+fn Release.accepts(self, file: [Text], line: Str, target: Break) -> Bool {
+  if line.trim_prefix("only in {target.operation}: ") == target.line { return true }
+  target.fits(line) and @breaks.filter(other => other.line != target.line).all(other => {
+    needs_these_words = other.line == target.short_line()
+      and file.has(other.line)
+      and not file.has("only in {other.operation}: {other.line}")
+    not other.fits(line) and not needs_these_words
+  })
 }
 
 // Some of the lines come from another release, or name an operation that their change doesn't
@@ -704,7 +712,7 @@ test "a file takes out just what its lines accept, and the other lines are stale
   }
 
   rng.shuffle(edit lines)
-  accepted = release.breaks.filter(each => lines.any(line => release.accepts(line, each)))
+  accepted = release.breaks.filter(each => lines.any(line => release.accepts(lines, line, each)))
   left = release.breaks.filter(each => not accepted.has(each))
   outcome = release.accepting(lines.join("\n"))
   expect outcome.accepted_count == Set.of(accepted.map(each => copy each.operation)).size
@@ -715,6 +723,42 @@ test "a file takes out just what its lines accept, and the other lines are stale
   }
 
   expect outcome.stale_lines == List.filled_by(lines.size, at => at + 1).filter(number => {
-    not release.breaks.any(each => release.accepts(lines[number - 1], each))
+    not release.breaks.any(each => release.accepts(lines, lines[number - 1], each))
   })
+}
+
+// Each short line is in the file with `only in`, without it, or both ways.
+test "renaming types doesn't alter whether short lines make a release pass" (seed: u64) {
+  var rng = random.new(seed)
+  (old_service, new_service) = random_release(edit rng)
+  before = random_layout(edit rng, old_service)
+  after = random_layout(edit rng, new_service)
+  var names = after.names
+  rng.shuffle(edit names)
+  release = release_of(edit rng, before, after)
+  renamed = release_of(edit rng, before, Layout { ..after, names })
+  for _ in 0..10 {
+    lines = release.breaks.flat_map(each => {
+      forms: List<Text> = [each.short_line(), "only in {each.operation}: {each.short_line()}"]
+      rng.sample(forms, if rng.chance(0.2) { 2 } else { 1 })
+    })
+
+    file = lines.join("\n")
+    expect release.accepting(file).left.is_empty() == renamed.accepting(file).left.is_empty()
+  }
+}
+
+test "no line accepts two changes, and a short one accepts a change that's alone" (seed: u64) {
+  var rng = random.new(seed)
+  release = random_breaks(edit rng)
+  whole_list =
+    release.list().lines().filter(line => not line.starts_with("#")).map(line => copy line)
+  for each in release.breaks {
+    rest = release.list(each.short_line()).lines().map(line => copy line)
+    gone = whole_list.filter(line => not rest.has(line))
+    expect gone.size <= 1
+    if release.breaks.all(other => other.line == each.line or not other.fits(each.short_line())) {
+      expect gone == [each.line]
+    }
+  }
 }
