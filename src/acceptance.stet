@@ -121,8 +121,9 @@ fn match_lines(lines: [Line], affected: Map<Text, Damage>, wording: Wording) -> 
   }
 
   written = Set.of(lines.map(line => copy line.text))
-  shared = shared_short_lines(all_changes(affected), wording)
-  needed = needed_in_full(written, affected, wording)
+  worded = word_changes(affected, wording)
+  shared = shared_short_lines(worded.keys(), worded)
+  needed = needed_in_full(written, affected, worded)
   var matches = Matches {}
   for name, damage in affected {
     invariant every done: Text {
@@ -136,14 +137,13 @@ fn match_lines(lines: [Line], affected: Map<Text, Damage>, wording: Wording) -> 
 
     var gone = Set<Change>()
     all = damage.changes(name)
-    shared_here = shared_short_lines(all, wording)
+    shared_here = shared_short_lines(all, worded)
     for at, change in all {
       invariant every done: Change {
         gone.has(done) == (all[..at].has(done) and accepts(lines, done, name, wording))
       }
 
-      full = wording.line(change)
-      short = wording.short_line(change)
+      Lines { full, short } = worded[change]
       var used: List<Text> = [only_in(name, full), full]
       if not needed.has(short) {
         if not shared_here.has(short) { used.push(only_in(name, short)) }
@@ -163,18 +163,28 @@ fn match_lines(lines: [Line], affected: Map<Text, Damage>, wording: Wording) -> 
 
 fn only_in(operation: Text, line: Text) -> Text { "only in {report.spelled(operation)}: {line}" }
 
-fn all_changes(affected: Map<Text, Damage>) -> List<Change> {
-  var all = Set<Change>()
-  for name, damage in affected { all.extend(damage.changes(name)) }
-  all.keys()
+type Lines { full: Text, short: Text }
+
+// Words each change once, however many operations it breaks.
+fn word_changes(affected: Map<Text, Damage>, wording: Wording) -> Map<Change, Lines> {
+  var worded = Map<Change, Lines>()
+  for name, damage in affected {
+    for change in damage.changes(name) {
+      if not worded.has(change) {
+        worded[change] = Lines { full: wording.line(change), short: wording.short_line(change) }
+      }
+    }
+  }
+
+  worded
 }
 
 // Returns the short lines that fit more than one of these changes. Such a line doesn't say which
 // was intended, so it would let one change hide another.
-fn shared_short_lines(all: [Change], wording: Wording) -> Set<Text> {
+fn shared_short_lines(all: [Change], worded: Map<Change, Lines>) -> Set<Text> {
   var first = Map<Text, Change>(), shared = Set<Text>()
   for change in all {
-    short = wording.short_line(change)
+    short = worded[change].short
     if first.get_or_insert(short, change) != change { shared.add(short) }
   }
 
@@ -182,11 +192,16 @@ fn shared_short_lines(all: [Change], wording: Wording) -> Set<Text> {
 }
 
 // Returns the full lines that some operation relies on, since it has no `only in` copy of them.
-fn needed_in_full(written: Set<Text>, affected: Map<Text, Damage>, wording: Wording) -> Set<Text> {
+fn needed_in_full(
+  written: Set<Text>,
+  affected: Map<Text, Damage>,
+  worded: Map<Change, Lines>,
+) -> Set<Text> {
   var needed = Set<Text>()
-  for line, names in changes.operations_by_line(affected, wording) {
-    if written.has(line) and names.any(name => not written.has(only_in(name, line))) {
-      needed.add(line)
+  for name, damage in affected {
+    for change in damage.changes(name) {
+      full = worded[change].full
+      if written.has(full) and not written.has(only_in(name, full)) { needed.add(full) }
     }
   }
 

@@ -58,6 +58,15 @@ expect_lines 30 'The maximum length was 10, and is now 5'
 expect_lines 1 '^Accepted changes in 599 of 600 operations'
 expect_lines 1 '^Other breaking changes in 1 of 600 operations'
 
+# Both files are made of short lines once every type is renamed.
+linked 5 | sed 's/T\([0-9]\)/Renamed\1/g' > new
+expect_exit 0 --accept all
+expect_exit 1 --accept each
+expect_lines 30 'The maximum length was 10, and is now 5'
+expect_lines 1 '^Accepted changes in 599 of 600 operations'
+expect_round_trip 30
+expect_lines 1 '^type T[0-9]*\.name, now type Renamed'
+
 # 50,000 changes in one record.
 wide() {
   awk -v leaf="$1" 'BEGIN {
@@ -70,6 +79,16 @@ wide() {
 wide text > old
 wide boolean > new
 expect_round_trip 50000
+wide boolean | sed 's/T/Renamed/' > new
+expect_exit 0 --accept all
+
+# 50,000 changes with the same short line, which is also the full line of the first.
+{ wide Id; echo 'type Id = text'; } > old
+{ wide boolean | sed 's/^f0: .*/f0: Id/'; echo 'type Id = boolean'; } > new
+expect_round_trip 50000
+echo 'type Id (request): This was text, and is now a boolean.' > one
+expect_exit 1 --changes --accept one
+expect_lines 49999 '^type Id, now '
 
 # Two changes at the deepest place that can be written, below a chain of 50,000 types.
 deep() {
