@@ -32,12 +32,77 @@ pub fn read(contents: Str) -> List<Line> {
   lines
 }
 
-// Whether one of the lines is for exactly this change and direction, and applies to this operation.
-pub spec fn accepts(lines: [Line], change: Change, operation: Text, wording: Wording) -> Bool {
-  any line in lines {
-    line.text == wording.line(change)
-      or line.text == "only in {report.spelled(operation)}: {wording.line(change)}"
+pub spec fn has_plain(lines: [Line], text: Text) -> Bool {
+  any line in lines { line.text == text }
+}
+
+pub spec fn has_only_in(lines: [Line], operation: Text, text: Text) -> Bool {
+  any line in lines { line.text == "only in {report.spelled(operation)}: {text}" }
+}
+
+// Whether one of the lines is this text, and applies to this operation.
+pub spec fn has_line(lines: [Line], operation: Text, text: Text) -> Bool {
+  has_plain(lines, text) or has_only_in(lines, operation, text)
+}
+
+// Whether the change's short line fits no other change that breaks this operation.
+pub spec fn is_alone_in(
+  operation: Text,
+  change: Change,
+  published: Description,
+  proposed: Description,
+) -> Bool {
+  wording = Wording(published, proposed)
+  every other: Change {
+    if other.breaks(published, proposed, operation) and other != change {
+      wording.short_line(other) != wording.short_line(change)
+    }
   }
+}
+
+// Whether the text is the full line of a change, which some operation has only without `only in`.
+pub spec fn is_needed_in_full(
+  lines: [Line],
+  text: Text,
+  published: Description,
+  proposed: Description,
+) -> Bool {
+  has_plain(lines, text) and any name: Text {
+    any change: Change {
+      change.breaks(published, proposed, name)
+        and Wording(published, proposed).line(change) == text
+        and not has_only_in(lines, name, text)
+    }
+  }
+}
+
+// Whether the change's short line applies to this operation, and fits no other change in any
+// operation that it applies to.
+pub spec fn has_short_line(
+  lines: [Line],
+  change: Change,
+  operation: Text,
+  published: Description,
+  proposed: Description,
+) -> Bool {
+  short = Wording(published, proposed).short_line(change)
+  (has_only_in(lines, operation, short) and is_alone_in(operation, change, published, proposed))
+    or (has_plain(lines, short)
+      and every name: Text { is_alone_in(name, change, published, proposed) })
+}
+
+// Whether one of the lines is for exactly this change and direction, and applies to this operation.
+pub spec fn accepts(
+  lines: [Line],
+  change: Change,
+  operation: Text,
+  published: Description,
+  proposed: Description,
+) -> Bool {
+  wording = Wording(published, proposed)
+  has_line(lines, operation, wording.line(change))
+    or (has_short_line(lines, change, operation, published, proposed)
+      and not is_needed_in_full(lines, wording.short_line(change), published, proposed))
 }
 
 // Whether each change that breaks the operation, at any depth, has a line that accepts it there.
@@ -49,7 +114,7 @@ pub spec fn is_signed_off(
 ) -> Bool {
   every change: Change {
     if change.breaks(published, proposed, name) {
-      accepts(lines, change, name, Wording(published, proposed))
+      accepts(lines, change, name, published, proposed)
     }
   }
 }
@@ -81,7 +146,7 @@ pub fn check(
     every change: Change {
       reports(result.left, name, change)
         == (change.breaks(published, proposed, name)
-          and not accepts(lines, change, name, Wording(published, proposed)))
+          and not accepts(lines, change, name, published, proposed))
     }
   }
 
@@ -91,13 +156,13 @@ pub fn check(
   }
 
   affected = verdict.check(published, proposed, max_paths)
-  wording = Wording(published, proposed)
-  matches = match_lines(lines, affected, wording)
+  matches = match_lines(lines, affected, published, proposed)
   left = without(affected, matches.accepted)
   prove every name: Text {
     every change: Change {
       reports(left, name, change)
-        == (change.breaks(published, proposed, name) and not accepts(lines, change, name, wording))
+        == (change.breaks(published, proposed, name)
+          and not accepts(lines, change, name, published, proposed))
     }
   }
 
@@ -112,18 +177,21 @@ pub fn check(
 // The changes that are accepted in each operation, and the lines that accept any.
 type Matches { accepted: Map<Text, Set<Change>> = Map(), used: Set<Text> = Set() }
 
-fn match_lines(lines: [Line], affected: Map<Text, Damage>, wording: Wording) -> Matches {
+fn match_lines(
+  lines: [Line],
+  affected: Map<Text, Damage>,
+  published: Description,
+  proposed: Description,
+) -> Matches {
+  proved require verdict.is_exact(affected, published, proposed)
   claim every name: Text {
     every change: Change {
       is_among(result.accepted, name, change)
-        == (reports(affected, name, change) and accepts(lines, change, name, wording))
+        == (reports(affected, name, change) and accepts(lines, change, name, published, proposed))
     }
   }
 
-  written = Set.of(lines.map(line => copy line.text))
-  worded = word_changes(affected, wording)
-  shared = shared_short_lines(worded.keys(), worded)
-  needed = needed_in_full(written, affected, worded)
+  matcher = Matcher(lines, affected, published, proposed)
   var matches = Matches {}
   for name, damage in affected {
     invariant every done: Text {
@@ -131,26 +199,23 @@ fn match_lines(lines: [Line], affected: Map<Text, Damage>, wording: Wording) -> 
         is_among(matches.accepted, done, change)
           == (not _rest.has(done)
             and reports(affected, done, change)
-            and accepts(lines, change, done, wording))
+            and accepts(lines, change, done, published, proposed))
       }
     }
 
     var gone = Set<Change>()
     all = damage.changes(name)
-    shared_here = shared_short_lines(all, worded)
+    prove every change: Change { all.has(change) == change.breaks(published, proposed, name) }
+    shared_here = shared_short_lines(all, matcher.worded)
     for at, change in all {
       invariant every done: Change {
-        gone.has(done) == (all[..at].has(done) and accepts(lines, done, name, wording))
+        gone.has(done) == (all[..at].has(done) and accepts(lines, done, name, published, proposed))
       }
 
-      Lines { full, short } = worded[change]
-      var used: List<Text> = [only_in(name, full), full]
-      if not needed.has(short) {
-        if not shared_here.has(short) { used.push(only_in(name, short)) }
-        if not shared.has(short) { used.push(short) }
-      }
-
-      used.retain(line => written.has(line))
+      used = matcher.lines_that_accept(change, name, shared_here)
+      proof matcher_follows_rule(
+        matcher, change, name, all, shared_here, lines, published, proposed,
+      )
       if not used.is_empty() { gone.add(change) }
       matches.used.extend(used)
     }
@@ -161,15 +226,95 @@ fn match_lines(lines: [Line], affected: Map<Text, Damage>, wording: Wording) -> 
   matches
 }
 
-fn only_in(operation: Text, line: Text) -> Text { "only in {report.spelled(operation)}: {line}" }
+// What has to be known of the whole file and the whole release, to match any one change.
+type Matcher {
+  written: Set<Text>,
+  worded: Map<Change, Lines>,
+  shared: Set<Text>,  // The short lines that fit several changes.
+  needed: Set<Text>,  // The lines that are needed as full ones, and so aren't read as short ones.
+}
 
 type Lines { full: Text, short: Text }
 
+fn Matcher.new(
+  lines: [Line],
+  affected: Map<Text, Damage>,
+  published: Description,
+  proposed: Description,
+) -> Matcher {
+  proved require verdict.is_exact(affected, published, proposed)
+  claim result.is_for(lines, published, proposed)
+
+  written = Set.of(lines.map(line => copy line.text))
+  prove every text: Text { written.has(text) == has_plain(lines, text) }
+  prove every name: Text {
+    every text: Text {
+      is_written_in(written, name, text) == has_only_in(lines, name, text)
+    }
+  }
+
+  worded = word_changes(affected, Wording(published, proposed))
+  shared = shared_short_lines(worded.keys(), worded)
+  needed = needed_in_full(written, affected, worded)
+  prove every text: Text {
+    needed.has(text) == is_needed_in_full(lines, text, published, proposed)
+  } by {
+    relied_on_is_needed(text, lines, written, affected, worded, published, proposed)
+  }
+
+  Matcher { written, worded, shared, needed }
+}
+
+// `shared_here` has the short lines that fit several changes in this operation.
+fn Matcher.lines_that_accept(
+  self,
+  change: Change,
+  operation: Text,
+  shared_here: Set<Text>,
+) -> List<Text> {
+  claim result.is_empty() == not @accepts(change, operation, shared_here)
+
+  Lines { full, short } = @worded[change]
+  var fitting: List<Text> = [only_in(operation, full), full]
+  if not @needed.has(short) {
+    if not shared_here.has(short) { fitting.push(only_in(operation, short)) }
+    if not @shared.has(short) { fitting.push(short) }
+  }
+
+  fitting.retain(line => @written.has(line))
+  fitting
+}
+
+fn only_in(operation: Text, line: Text) -> Text { "only in {report.spelled(operation)}: {line}" }
+
 // Words each change once, however many operations it breaks.
 fn word_changes(affected: Map<Text, Damage>, wording: Wording) -> Map<Change, Lines> {
+  claim every name: Text {
+    every change: Change {
+      if reports(affected, name, change) { result.has(change) }
+    }
+  }
+
+  claim are_worded(result, affected, wording)
+
   var worded = Map<Change, Lines>()
   for name, damage in affected {
-    for change in damage.changes(name) {
+    invariant are_worded(worded, affected, wording)
+    invariant every done: Text {
+      every change: Change {
+        if not _rest.has(done) and reports(affected, done, change) { worded.has(change) }
+      }
+    }
+
+    spec before = worded
+    all = damage.changes(name)
+    for at, change in all {
+      invariant are_worded(worded, affected, wording)
+      invariant every done: Change {
+        if before.has(done) or all[..at].has(done) { worded.has(done) }
+      }
+
+      prove reports(affected, name, change)
       if not worded.has(change) {
         worded[change] = Lines { full: wording.line(change), short: wording.short_line(change) }
       }
@@ -182,8 +327,21 @@ fn word_changes(affected: Map<Text, Damage>, wording: Wording) -> Map<Change, Li
 // Returns the short lines that fit more than one of these changes. Such a line doesn't say which
 // was intended, so it would let one change hide another.
 fn shared_short_lines(all: [Change], worded: Map<Change, Lines>) -> Set<Text> {
+  proved require every change in all { worded.has(change) }
+  claim are_shared(result, all, worded)
+
   var first = Map<Text, Change>(), shared = Set<Text>()
-  for change in all {
+  for at, change in all {
+    invariant every text, one in first { all.has(one) and worded[one].short == text }
+    invariant every done in all[..at] {
+      first.get(worded[done].short) is some(one) and (one == done or shared.has(worded[done].short))
+    }
+
+    invariant every text in shared {
+      first.get(text) is some(one)
+        and any other in all { other != one and worded[other].short == text }
+    }
+
     short = worded[change].short
     if first.get_or_insert(short, change) != change { shared.add(short) }
   }
@@ -197,9 +355,41 @@ fn needed_in_full(
   affected: Map<Text, Damage>,
   worded: Map<Change, Lines>,
 ) -> Set<Text> {
+  claim every text: Text {
+    result.has(text) == any name: Text { relies_on(name, text, written, affected, worded) }
+  }
+
   var needed = Set<Text>()
   for name, damage in affected {
-    for change in damage.changes(name) {
+    invariant every text in needed {
+      any done: Text { relies_on(done, text, written, affected, worded) }
+    }
+
+    invariant every done: Text {
+      every text: Text {
+        if not _rest.has(done) and relies_on(done, text, written, affected, worded) {
+          needed.has(text)
+        }
+      }
+    }
+
+    spec before = needed
+    all = damage.changes(name)
+    for at, change in all {
+      invariant every text in needed {
+        before.has(text) or relies_on(name, text, written, affected, worded)
+      }
+
+      invariant every text in before { needed.has(text) }
+      invariant every done in all[..at] {
+        if worded.get(done) is some(both)
+            and written.has(both.full)
+            and not is_written_in(written, name, both.full) {
+          needed.has(both.full)
+        }
+      }
+
+      prove reports(affected, name, change)
       full = worded[change].full
       if written.has(full) and not written.has(only_in(name, full)) { needed.add(full) }
     }

@@ -30,6 +30,25 @@ pub proof fn whole_list_is_needed(
         }
       }
     }
+
+    if every line in lines { listed.has(line.text) } {
+      prove every name: Text {
+        every text: Text { not has_only_in(lines, name, text) }
+      }
+
+      prove every text: Text {
+        if has_plain(lines, text) { is_needed_in_full(lines, text, published, proposed) }
+      }
+
+      prove every name: Text {
+        every change: Change {
+          if change.breaks(published, proposed, name) {
+            accepts(lines, change, name, published, proposed)
+              == has_plain(lines, wording.line(change))
+          }
+        }
+      }
+    }
   }
 }
 
@@ -39,4 +58,118 @@ spec fn first_change(damage: Damage, name: Text) -> Change {
 
 spec fn is_among(accepted: Map<Text, Set<Change>>, name: Text, change: Change) -> Bool {
   accepted.get(name) is some(gone) and gone.has(change)
+}
+
+// Whether these are all changes in the verdict, with the right lines.
+spec fn are_worded(
+  worded: Map<Change, Lines>,
+  affected: Map<Text, Damage>,
+  wording: Wording,
+) -> Bool {
+  every change, both in worded {
+    both.full == wording.line(change)
+      and both.short == wording.short_line(change)
+      and any name: Text { reports(affected, name, change) }
+  }
+}
+
+spec fn relies_on(
+  name: Text,
+  text: Text,
+  written: Set<Text>,
+  affected: Map<Text, Damage>,
+  worded: Map<Change, Lines>,
+) -> Bool {
+  written.has(text) and not is_written_in(written, name, text) and any change: Change {
+    reports(affected, name, change) and worded.get(change) is some(both) and both.full == text
+  }
+}
+
+spec fn is_written_in(written: Set<Text>, name: Text, text: Text) -> Bool {
+  any line in written { line == "only in {report.spelled(name)}: {text}" }
+}
+
+proof fn relied_on_is_needed(
+  text: Text,
+  lines: [Line],
+  written: Set<Text>,
+  affected: Map<Text, Damage>,
+  worded: Map<Change, Lines>,
+  published: Description,
+  proposed: Description,
+) {
+  require verdict.is_exact(affected, published, proposed),
+    are_worded(worded, affected, Wording(published, proposed)),
+    written.has(text) == has_plain(lines, text),
+    every name: Text {
+      is_written_in(written, name, text) == has_only_in(lines, name, text)
+    },
+    every name: Text {
+      every change: Change {
+        if reports(affected, name, change) { worded.has(change) }
+      }
+    }
+
+  claim (any name: Text { relies_on(name, text, written, affected, worded) })
+    == is_needed_in_full(lines, text, published, proposed)
+}
+
+spec fn are_shared(shared: Set<Text>, all: [Change], worded: Map<Change, Lines>) -> Bool {
+  (every change in all { worded.has(change) }) and every change in all {
+    shared.has(worded[change].short) == any other in all {
+      other != change and worded[other].short == worded[change].short
+    }
+  }
+}
+
+spec fn Matcher.is_for(self, lines: [Line], published: Description, proposed: Description) -> Bool {
+  wording = Wording(published, proposed)
+  (every text: Text { @written.has(text) == has_plain(lines, text) })
+    and (every name: Text {
+      every text: Text {
+        is_written_in(@written, name, text) == has_only_in(lines, name, text)
+      }
+    })
+    and (every text: Text {
+      @needed.has(text) == is_needed_in_full(lines, text, published, proposed)
+    })
+    and (every change: Change {
+      @worded.has(change) == any name: Text { change.breaks(published, proposed, name) }
+    })
+    and (every change, both in @worded {
+      both.full == wording.line(change) and both.short == wording.short_line(change)
+    })
+    and are_shared(@shared, @worded.keys(), @worded)
+}
+
+spec fn Matcher.accepts(self, change: Change, name: Text, shared_here: Set<Text>) -> Bool {
+  both = @worded.get(change) else return false
+  @written.has(both.full)
+    or is_written_in(@written, name, both.full)
+    or (not @needed.has(both.short)
+      and ((is_written_in(@written, name, both.short) and not shared_here.has(both.short))
+        or (@written.has(both.short) and not @shared.has(both.short))))
+}
+
+proof fn matcher_follows_rule(
+  matcher: Matcher,
+  change: Change,
+  name: Text,
+  all: [Change],
+  shared_here: Set<Text>,
+  lines: [Line],
+  published: Description,
+  proposed: Description,
+) {
+  require matcher.is_for(lines, published, proposed),
+    every other: Change { all.has(other) == other.breaks(published, proposed, name) },
+    are_shared(shared_here, all, matcher.worded),
+    all.has(change)
+  claim matcher.accepts(change, name, shared_here)
+    == accepts(lines, change, name, published, proposed)
+
+  short = matcher.worded[change].short
+  prove shared_here.has(short) == not is_alone_in(name, change, published, proposed)
+  prove matcher.shared.has(short)
+    == not every other: Text { is_alone_in(other, change, published, proposed) }
 }
