@@ -30,11 +30,11 @@ const awkward_names: List<Text> = [
   "é",
 ]
 
-fn named_everywhere(name: Str, leaf: Str) -> Description {
+fn named_everywhere(name: Str, leaf: Str, type_name: Str = "T") -> Description {
   member = "\"{name}\": {leaf}"
   resolve.read("""
-    type T = \{ {member}, other: choice \{ {member} } }
-    operation "{name}" \{ request: T, response: \{ {member} } }
+    type {type_name} = \{ {member}, other: choice \{ {member} } }
+    operation "{name}" \{ request: {type_name}, response: \{ {member} } }
     """)
 }
 
@@ -45,10 +45,14 @@ fn expect_own_lines(name: Str) {
   for file in [saved, saved.replace("\ntype", "\nonly in {report.spelled(name)}: type")] {
     lines = read(file)
     expect lines.size == 3
-    expect check(published, proposed, 1, lines) == Outcome { left: Map(), accepted_count: 1 }
-    for omitted in lines {
-      outcome = check(published, proposed, 1, lines.filter(line => line != omitted))
-      expect outcome.left[name].changes(name).size == 1
+
+    // Once the type is renamed, its two lines are short ones.
+    for next in [proposed, named_everywhere(name, "boolean", "Renamed")] {
+      expect check(published, next, 1, lines) == Outcome { left: Map(), accepted_count: 1 }
+      for omitted in lines {
+        outcome = check(published, next, 1, lines.filter(line => line != omitted))
+        expect outcome.left[name].changes(name).size == 1
+      }
     }
   }
 }

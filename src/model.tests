@@ -748,17 +748,18 @@ test "renaming types doesn't alter whether short lines make a release pass" (see
   }
 }
 
-test "no line accepts two changes, and a short one accepts a change that's alone" (seed: u64) {
+test "a short line takes at most one change out of the list" (seed: u64) {
   var rng = random.new(seed)
   release = random_breaks(edit rng)
-  whole_list =
-    release.list().lines().filter(line => not line.starts_with("#")).map(line => copy line)
   for each in release.breaks {
-    rest = release.list(each.short_line()).lines().map(line => copy line)
-    gone = whole_list.filter(line => not rest.has(line))
-    expect gone.size <= 1
-    if release.breaks.all(other => other.line == each.line or not other.fits(each.short_line())) {
-      expect gone == [each.line]
+    for line in [each.short_line(), "only in {each.operation}: {each.short_line()}"] {
+      fitted =
+        Set.of(release.breaks.filter(other => other.fits(line)).map(other => copy other.line))
+      without = release.breaks.filter(other => not other.fits(line))
+      without_exact =
+        release.breaks.filter(other => not other.fits(line) or other.line != each.short_line())
+      expect release.list(line)
+        == plain_list(if fitted.size == 1 { without } else { without_exact })
     }
   }
 }
