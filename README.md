@@ -75,6 +75,14 @@ Put the quantity back, or add its line to the file, and the gate exits with 0:
     Accepted changes in 2 of 3 operations.
     No other breaking changes.
 
+If you now rename `Address` to `PostalAddress`, the list calls that change
+
+    type Address.postcode, now type PostalAddress.postcode (request): The maximum length was 10, and is now 8.
+
+The gate stays green, since a line may leave out its `, now` part. This short line still accepts it:
+
+    type Address.postcode (request): The maximum length was 10, and is now 8.
+
 Once the release is published, empty the file. A line that's stale or mistyped gets a warning such as
 `breakcheck: examples/accepted.txt:2: accepts nothing`, which doesn't alter the exit code.
 
@@ -88,6 +96,11 @@ Once the release is published, empty the file. A line that's stale or mistyped g
 - A line in the file accepts the change whose line is exactly the same, in every operation. With
   `only in NAME: ` in front, it does so in that one alone. NAME is spelled as in the report. Lines may
   repeat or overlap.
+- A short line leaves out `, now PLACE`, and the rest has to match exactly. It works with `only in`
+  too, and whether the type was renamed, written out in place, or something was moved into a type.
+- No line accepts two changes. If you split a changed type, or write it out in two places, one short
+  line fits several. It then accepts none of them, unless it's the full line of one. Give each its
+  full line, or if they're in different operations, give them all `only in`.
 - Blank lines and those that start with `#` are ignored. So are spaces and tabs at either end of a
   line, CR before LF, and a byte-order mark. If the file can't be read, or isn't UTF-8, the exit code
   is 2.
@@ -186,13 +199,21 @@ old client is taken to ignore fields that it doesn't know.
 - **Names and order don't matter.** If the descriptions differ only in how their types are named,
   ordered and shared, no operation is found to be affected.
 
-With `--accept`, those hold apart from accepted changes. These are proved too, in src/acceptance.stet
-and src/changes.stet. They take the file's lines as read, and the wording of each change's line as
-given.
+With `--accept`, those hold apart from accepted changes. These are proved too, in src/acceptance.stet,
+src/acceptance_proofs.stet and src/changes.stet. They take the file's lines as read, and the wording
+of each change's full and short lines as given.
 
 - **Accepting one change hides no other.** An operation passes just if each change that breaks it, at
-  any depth, has its own line in the file, either plain or for that operation. Every other change
-  keeps its findings, unaltered. That no two changes have the same line is only tested.
+  any depth, has its own line in the file, either plain or for that operation. That's its full line,
+  or a short one that fits no other change where it applies, and whose words aren't needed as another
+  change's full line. Every other change keeps its findings, unaltered. A plain line, on its own,
+  never accepts changes with different full lines. The same for a line with `only in` is only tested,
+  and so is that no two changes have the same full line.
+- **Full lines are always enough.** A file that has each change's full line makes the release pass,
+  whatever else it has.
+- **A pass survives a rename.** If a release passes with no `, now` part in the file, it still does
+  whatever the proposed types are called. That takes it that no two changes have the same full line,
+  and that renaming a type in the text alters only its name. Both of those are only tested.
 - **The list is just what a release needs.** It has the line of each change, with just the operations
   that it breaks. A file of lines from the list passes if it has them all, and fails if it lacks any.
   Printing the list and reading it back are only tested.
@@ -225,9 +246,10 @@ The proofs cover runs that finish without a panic. The rest is only tested:
   that's reported, and looks four steps deep for any that's missing.
 - Each change's place and line, the list's order, what's ignored in a file of accepted changes, the
   warnings, and the count of operations with something accepted. The model works places out from the
-  findings' paths, and accepts random lines. Lines with odd names are saved and read back.
+  findings' paths, and accepts random lines, full and short. Lines with odd names are saved and read
+  back, and generated releases are judged before and after their types are renamed.
 - That the checker finishes, in good time and without a panic. Scripts run it on 2,000 types that
   all lead to each other, on a chain of 100,000, on chains of 50,000 that are shared in 16 ways, and
   on 2,000 changes below a recursive type. Each of those changes needs a search of its own, so that
   time grows with the square of their number. Both options are run on 900 linked types with 600
-  operations and 30 edits, and on 50,000 changes in one record.
+  operations and 30 edits, and on 50,000 changes in one record, with full lines and short ones.

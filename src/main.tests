@@ -539,6 +539,10 @@ test "the release in README.md goes as it says" with scenarios {
     expect run_accepting(accepted + quantity) == passed
     write_file("new", proposed.replace("1..500", "1..100"))
     expect run_accepting(accepted) == passed
+    write_file("new", proposed.replace("1..500", "1..100").replace("Address", "PostalAddress"))
+    expect run_command("old new --changes").stdout
+      .contains(shorter_postcode.replace(" (", ", now type PostalAddress.postcode ("))
+    expect run_accepting(accepted) == passed
   })
 }
 
