@@ -258,8 +258,6 @@ fn Matcher.new(
   needed = needed_in_full(written, affected, worded)
   prove every text: Text {
     needed.has(text) == is_needed_in_full(lines, text, published, proposed)
-  } by {
-    relied_on_is_needed(text, lines, written, affected, worded, published, proposed)
   }
 
   Matcher { written, worded, shared, needed }
@@ -299,7 +297,6 @@ fn word_changes(affected: Map<Text, Damage>, wording: Wording) -> Map<Change, Li
 
   var worded = Map<Change, Lines>()
   for name, damage in affected {
-    invariant are_worded(worded, affected, wording)
     invariant every done: Text {
       every change: Change {
         if not _rest.has(done) and reports(affected, done, change) { worded.has(change) }
@@ -309,12 +306,10 @@ fn word_changes(affected: Map<Text, Damage>, wording: Wording) -> Map<Change, Li
     spec before = worded
     all = damage.changes(name)
     for at, change in all {
-      invariant are_worded(worded, affected, wording)
       invariant every done: Change {
         if before.has(done) or all[..at].has(done) { worded.has(done) }
       }
 
-      prove reports(affected, name, change)
       if not worded.has(change) {
         worded[change] = Lines { full: wording.line(change), short: wording.short_line(change) }
       }

@@ -32,10 +32,6 @@ pub proof fn whole_list_is_needed(
     }
 
     if every line in lines { listed.has(line.text) } {
-      prove every name: Text {
-        every text: Text { not has_only_in(lines, name, text) }
-      }
-
       prove every text: Text {
         if has_plain(lines, text) { is_needed_in_full(lines, text, published, proposed) }
       }
@@ -88,12 +84,6 @@ pub proof fn one_line_accepts_one_change(
       and accepts([line], first, first_name, published, proposed)
       and accepts([line], second, second_name, published, proposed) {
     wording.line(first) == wording.line(second)
-  }
-
-  if not line.text.starts_with("only in ") {
-    prove every name: Text {
-      every text: Text { not has_only_in([line], name, text) }
-    }
   }
 }
 
@@ -205,31 +195,6 @@ spec fn relies_on(
 
 spec fn is_written_in(written: Set<Text>, name: Text, text: Text) -> Bool {
   any line in written { line == "only in {report.spelled(name)}: {text}" }
-}
-
-proof fn relied_on_is_needed(
-  text: Text,
-  lines: [Line],
-  written: Set<Text>,
-  affected: Map<Text, Damage>,
-  worded: Map<Change, Lines>,
-  published: Description,
-  proposed: Description,
-) {
-  require verdict.is_exact(affected, published, proposed),
-    are_worded(worded, affected, Wording(published, proposed)),
-    written.has(text) == has_plain(lines, text),
-    every name: Text {
-      is_written_in(written, name, text) == has_only_in(lines, name, text)
-    },
-    every name: Text {
-      every change: Change {
-        if reports(affected, name, change) { worded.has(change) }
-      }
-    }
-
-  claim (any name: Text { relies_on(name, text, written, affected, worded) })
-    == is_needed_in_full(lines, text, published, proposed)
 }
 
 spec fn are_shared(shared: Set<Text>, all: [Change], worded: Map<Change, Lines>) -> Bool {
