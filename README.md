@@ -99,8 +99,8 @@ Once the release is published, empty the file. A line that's stale or mistyped g
 - A short line leaves out `, now PLACE`, and the rest has to match exactly. It works with `only in`
   too, and whether the type was renamed, written out in place, or something was moved into a type.
 - No line accepts two changes. If you split a changed type, or write it out in two places, one short
-  line fits several. It then accepts none of them, unless it's the full line of one. Give each its
-  full line, or if they're in different operations, give them all `only in`.
+  line fits several. It then accepts none of them, or just the one whose full line it is. Give each
+  its full line, or if they're in different operations, give them all `only in`.
 - Blank lines and those that start with `#` are ignored. So are spaces and tabs at either end of a
   line, CR before LF, and a byte-order mark. If the file can't be read, or isn't UTF-8, the exit code
   is 2.
