@@ -100,7 +100,9 @@ Once the release is published, empty the file. A line that's stale or mistyped g
   too, and whether the type was renamed, written out in place, or something was moved into a type.
 - No line accepts two changes. If you split a changed type, or write it out in two places, one short
   line fits several. It then accepts none of them, or just the one whose full line it is. Give each
-  its full line, or if they're in different operations, give them all `only in`.
+  its full line, or if they're in different operations, give them all `only in`. Don't leave one of
+  them plain: while a change needs that as its full line, the same words after `only in` accept no
+  other change.
 - Blank lines and those that start with `#` are ignored. So are spaces and tabs at either end of a
   line, CR before LF, and a byte-order mark. If the file can't be read, or isn't UTF-8, the exit code
   is 2.
@@ -200,39 +202,40 @@ old client is taken to ignore fields that it doesn't know.
   ordered and shared, no operation is found to be affected.
 
 With `--accept`, those hold apart from accepted changes. These are proved too, in src/acceptance.stet,
-src/acceptance_proofs.stet and src/changes.stet. They take the file's lines as read, and the wording
-of each change's full and short lines as given.
+src/acceptance_proofs.stet and src/changes.stet:
 
 - **Accepting one change hides no other.** An operation passes just if each change that breaks it, at
-  any depth, has its own line in the file, either plain or for that operation. That's its full line,
-  or a short one that fits no other change where it applies, and whose words aren't needed as another
-  change's full line. Every other change keeps its findings, unaltered. A plain line, on its own,
-  never accepts changes with different full lines. The same for a line with `only in` is only tested,
-  and so is that no two changes have the same full line.
+  any depth, has a line that accepts it there. Every other change keeps its findings, unaltered.
+- **A line has to single out its change.** A change is accepted just by its full line, or by a short
+  line that fits no other change, and that no other change needs as its full line. With `only in`, a
+  line applies to that operation alone, and only has to fit no other change there.
 - **Full lines are always enough.** A file that has each change's full line makes the release pass,
   whatever else it has.
-- **A pass survives a rename.** If a release passes with no `, now` part in the file, it still does
-  whatever the proposed types are called. That takes it that no two changes have the same full line,
-  and that renaming a type in the text alters only its name. Both of those are only tested.
+- **A pass survives a rename.** If a release passes with no `, now` part anywhere in the file, it
+  still does whatever the proposed types are called.
 - **The list is just what a release needs.** It has the line of each change, with just the operations
   that it breaks. A file of lines from the list passes if it has them all, and fails if it lacks any.
-  Printing the list and reading it back are only tested.
+
+Those five rely on some things that are only tested: that each line names the right place, direction
+and operation, that no two changes have the same full line, that renaming a type in the text alters
+only its name, and that the list is printed, and the file's lines are read, correctly.
 
 These are proved of the code around it:
 
-- A limit is read as the exact value of its decimal. Limits are ordered, and called whole, just as
-  those values are (src/number.stet).
-- A description that's accepted has an operation, and each of its types has limits that make sense
-  and allows some finite message (`read` in src/resolve.stet). That's all that the proof of no false
-  alarms needs.
-- Given two files to compare, the command exits with 0 or 1 only if it accepted both descriptions,
-  and then with 0 just if every operation keeps working. With `--accept`, it also has to have read
-  that file, and exits with 0 just if each change is accepted wherever it breaks. Otherwise it exits
-  with 2 (src/main.stet). The descriptions are read from the whole of the two files that were named,
-  in that order, and what's printed with a 0 or a 1 is the report, or the list, of their findings
-  that aren't accepted.
+- **Numbers are exact.** A decimal is given its exact value, and is compared, and called whole, by
+  that value (src/number.stet). Finding each limit in the text is only tested.
+- **An impossible description is refused.** One that isn't refused has an operation, and each of its
+  types has limits that make sense and allows some finite message (`read` in src/resolve.stet). The
+  proof of no false alarms relies on that.
+- **The exit code is the verdict.** A comparison exits with 0 just if every operation keeps working,
+  or with `--accept`, just if each change is accepted wherever it breaks. Otherwise it exits with 1.
+  If a file can't be read, a description is refused or the output can't be written, it exits with 2
+  instead (src/main.stet).
+- **The output is about the files that you named.** Both descriptions are read whole, in the order
+  given. What's printed with a 0 or a 1 is the report, or the list, of their findings that aren't
+  accepted.
 
-The proofs cover runs that finish without a panic. The rest is only tested:
+The proofs cover runs that finish, with no panic and enough memory. The rest is only tested:
 
 - That a file's text is given the right meaning, that valid text is accepted, and that all
   other text is refused. A second, plain reader has to agree on thousands of damaged descriptions.
@@ -253,3 +256,7 @@ The proofs cover runs that finish without a panic. The rest is only tested:
   on 2,000 changes below a recursive type. Each of those changes needs a search of its own, so that
   time grows with the square of their number. Both options are run on 900 linked types with 600
   operations and 30 edits, and on 50,000 changes in one record, with full lines and short ones.
+
+The use of memory is neither proved nor tested. It grows with the number of changes times the number
+of operations that they break, even if they're all accepted. With 900 edits in place of those 30,
+`--accept` takes 10 GB, or 0.6 GB with `--max-paths 1`, which gives the same exit code.
