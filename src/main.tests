@@ -211,6 +211,57 @@ test "commas are optional everywhere else" with scenarios {
   })
 }
 
+fn languages(line: Str) -> Text {
+  """
+    operation submit \{
+      request: \{
+        language: choice \{
+          {line}
+          Rust
+        }
+      }
+      response: \{}
+    }
+    """
+}
+
+const glued_hash = "`#` can't come straight after a case's name: "
+  + "quote the name, or put a space before the comment"
+
+test "a `#` in a case's name doesn't hide the removal of the next case" with scenarios {
+  with_release(languages("C#, Go, Java"), languages("C#, Java"), () => {
+    expect run_command("old new") == refusal("old:4:8: {glued_hash}")
+  })
+}
+
+test "a `#` is refused in the name of a case that holds something" with scenarios {
+  before = "type Payment = choice \{\n  cash\n  card\n}\n"
+    + `operation get { request: {}, response: Payment }`
+  with_release(before, before.replace("card", "card#2: text"), () => {
+    expect run_command("old new --changes") == refusal("new:3:7: {glued_hash}")
+  })
+}
+
+test "any other `#` starts a comment, unless it's in quotes" with scenarios {
+  before = """
+    # C#, Go and Java
+    type Note = text# Any length.
+    type Language = choice \{
+      "C#"# Quoted.
+      Go, Java # Spaced.
+      other: Note# Its name.
+    }
+    operation submit \{ request: \{ language: Language }, response: \{} }
+    """
+  with_release(before, before.replace("Go, ", ""), () => {
+    expect run_command("old new") == one_broken(
+      "submit",
+      "  request.language\n    The case Go was removed.\n"
+        + "    Old clients may send this case, which the service will refuse.\n",
+    )
+  })
+}
+
 test "both files have to be named" with scenarios {
   with_tool(() => {
     expect run_command("old").exit_code == 2
