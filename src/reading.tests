@@ -19,7 +19,7 @@ fn is_word_char(c: Char) -> Bool { c is 'a'..='z' | 'A'..='Z' | '0'..='9' | '_' 
 fn is_word(token: Str) -> Bool { not token.is_empty() and token.chars.all(is_word_char) }
 
 // Returns each line's tokens. A token is a word, a quoted name, `..` or any other one character. A
-// word may have a point in it, as a decimal does.
+// word may have a point in it, as a decimal does, and keeps a `#` that comes straight after it.
 fn tokens_in(text: Str) -> List<List<Text>> {
   var lines = List<List<Text>>()
   for line in text.trim_prefix("\u{feff}").replace("\r\n", "\n").split('\n') {
@@ -30,8 +30,12 @@ fn tokens_in(text: Str) -> List<List<Text>> {
     for at, c in chars {
       is_quoted = token.starts_with("\"") and token.count("\"") == 1
       insist(not (is_quoted and c.is_unsafe_to_print()))
-      if c == '#' and not is_quoted { break }
       is_in_word = token.chars.first() is some(first) and is_word_char(first)
+      if c == '#' and not is_quoted {
+        if is_in_word { token.push('#') }
+        break
+      }
+
       is_point = c == '.' and chars.get(at + 1) != '.'
       if not (is_quoted
           or (is_in_word and (is_word_char(c) or is_point))
@@ -57,6 +61,8 @@ type Reader {
   tokens: Deque<Text> = Deque(),
   // How many tokens are left at the end of each line.
   line_ends: Set<Size> = Set(),
+  // How many are left after each word that runs into a `#`.
+  hashes: Set<Size> = Set(),
   nodes: List<Node> = [],
   types: Map<Text, ShapeId> = Map(),
   operations: Map<Text, Operation> = Map(),
@@ -121,7 +127,7 @@ fn Reader.members(edit self, are_cases: Bool) -> Map<Text, Field> {
   var members = Map<Text, Field>()
   while not @eat("}") {
     name = @name()
-    insist(not members.has(name))
+    insist(not members.has(name) and not (are_cases and @hashes.has(@tokens.size)))
     is_optional = not are_cases and @eat("?")
     holds_something = @eat(":")
     insist(holds_something or are_cases)
@@ -215,7 +221,10 @@ fn read_or_refuse(text: Str) -> Description {
   var reader = Reader {}
   for line in reverse tokens_in(text) {
     _ = reader.line_ends.add(reader.tokens.size)
-    for token in reverse line { reader.tokens.push_front(token) }
+    for token in reverse line {
+      if token.ends_with("#") { _ = reader.hashes.add(reader.tokens.size) }
+      reader.tokens.push_front(token.trim_suffix("#"))
+    }
   }
 
   while not reader.tokens.is_empty() { reader.declaration() }

@@ -106,6 +106,22 @@ test "two cases need a comma just when the first holds nothing, and they share a
   }
 }
 
+// People put all sorts of characters in names, and may not know that those need quotes.
+test "whatever an unquoted case's name goes on with, the cases after it aren't lost" {
+  before = each("", "a, ", "a: text ", "a\n")
+  after = each("", "2", ": text", "2: text")
+  var lost = List<Text>()
+  for code in 0..0x180 {
+    c = Char.of(u32(code)) else panic("it's below the surrogates")
+    cases = "{before}C{c}{after}, last"
+    document = parse("type T = choice \{\n{cases}\n}") catch _ { continue }
+    :choice(members) = document.definitions[0].body else panic("it's a choice")
+    if not members.any(member => member.name.text == "last") { lost.push(cases) }
+  }
+
+  expect lost == []
+}
+
 test "limits have to make sense" {
   expect error_in("type A = integer(2..1)") == "1:18: the low limit is above the high one"
   expect error_in("type A = integer(0.5..)") == "1:18: expected a whole number"
