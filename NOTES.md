@@ -28,6 +28,8 @@
 11. If a release passes, and none of my lines has a `, now` part, it still passes after I rename a type
     in the proposed description.
 12. A file that made a release pass before there were short lines still does.
+13. A `#` straight after a case's unquoted name never hides the rest of its line: the description is
+    refused.
 
 ## Other rules
 - Descriptions are in the checker's own language. It doesn't read OpenAPI or Protocol Buffers.

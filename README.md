@@ -143,6 +143,11 @@ Commas are optional, except between a case that holds nothing and another case o
 `choice { ok Order }` is refused, where `ok: Order` was probably meant. That can't catch a colon
 that's missing at the end of a line: `ok` on one line and `Order` on the next are two cases.
 
+A `#` can't come straight after a case's unquoted name, since `C#, Go, Java` would then declare just
+`C`. Write `"C#"`, or put a space before the comment. Any other `#` outside quotes starts a comment.
+So an unquoted name that begins with `#` is still a comment, and hides the rest of its line:
+`red, #fff, blue` declares just `red`.
+
 ## What's breaking
 
 Accepting less in a request is breaking, and so is promising less in a response. A type that's used

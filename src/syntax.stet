@@ -164,6 +164,7 @@ fn parse_members(edit input: Scanner, kind: MemberKind) -> List<Member> {
   var members = List<Member>()
   while not input.eat_token("}") {
     name = parse_name(edit input, "a {kind.name}'s name or `}`")
+    if kind is :case { reject_hash_in_name(input, name) }
     is_optional = kind is :field and input.eat_token("?")
     if input.eat_token(":") {
       members.push(Member { name, holds: parse_type(edit input), is_optional })
@@ -179,6 +180,17 @@ fn parse_members(edit input: Scanner, kind: MemberKind) -> List<Member> {
 
   reject_repeats(input, kind.name, members.map(member => member.name))
   members
+}
+
+// Without this, `C#, Go` would be the case C and a comment, and removing Go would pass.
+fn reject_hash_in_name(input: Scanner, case: Name) {
+  is_quoted = input.text_since(case.at).starts_with("\"")
+  if not is_quoted and input.peek_byte() == '#' {
+    fail input.error(
+      "`#` can't come straight after a case's name: "
+        + "quote the name, or put a space before the comment"
+    )
+  }
 }
 
 // Without this, `ok Order` for `ok: Order` would be two cases, and a change to Order would pass.
