@@ -563,6 +563,27 @@ test "with --accept, any file that can't be read is refused, with no report" wit
   })
 }
 
+const one_file_only = CommandResult {
+  exit_code: 2,
+  stderr: "breakcheck: --accept takes one file (see --help)\n",
+}
+
+test "a second --accept is refused, with no report" with scenarios {
+  options = each(
+    "--accept missing.txt --accept accepted.txt",
+    "--accept accepted.txt --changes --accept empty.txt",
+  )
+  with_release(
+    `type Id = text(..10) operation get { request: { id: Id }, response: {} }`,
+    `type Id = text(..8) operation get { request: { id: Id }, response: {} }`,
+    () => {
+      write_file("accepted.txt", "type Id (request): The maximum length was 10, and is now 8.\n")
+      write_file("empty.txt", "")
+      expect run_command("old new {options}") == one_file_only
+    },
+  )
+}
+
 test "the release in README.md goes as it says" with scenarios {
   quantity =
     "# Breaks get_order\n" + "type Line.quantity (response): The maximum was 100, and is now 500.\n"
