@@ -584,6 +584,40 @@ test "a second --accept is refused, with no report" with scenarios {
   )
 }
 
+type AcceptedFile = first | second
+type Argument = accept(AcceptedFile) | accept_joined(AcceptedFile) | changes | max_paths
+
+// Each file has a stale line, so a warning shows that it was read.
+test "on any command line, a file of accepted changes is read, or the run is refused" (
+  before: Argument?,
+  between: Argument?,
+  after: Argument?,
+) with scenarios {
+  var named = List<AcceptedFile>(), words = List<Text>()
+  for (argument, operand) in [(before, "old"), (between, "new"), (after, "")] {
+    if argument is some(:accept(file) | :accept_joined(file)) { named.push(file) }
+    words.push(match argument {
+      some(:accept(file)) => "--accept {file.name} {operand}"
+      some(:accept_joined(file)) => "--accept={file.name} {operand}"
+      some(:changes) => "--changes {operand}"
+      some(:max_paths) => "--max-paths 3 {operand}"
+      none => operand
+    })
+  }
+
+  with_tool(() => {
+    for file in AcceptedFile.all { write_file(file.name, "stale") }
+    answer = run_command(words.join(" "))
+    if named.size > 1 {
+      expect answer == one_file_only
+    } else {
+      expect answer.exit_code == 1
+      expect answer.stderr
+        == named.map(file => "breakcheck: {file.name}:1: accepts nothing\n").join("")
+    }
+  })
+}
+
 test "the release in README.md goes as it says" with scenarios {
   quantity =
     "# Breaks get_order\n" + "type Line.quantity (response): The maximum was 100, and is now 500.\n"
