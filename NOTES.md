@@ -30,6 +30,7 @@
 12. A file that made a release pass before there were short lines still does.
 13. A `#` straight after a case's unquoted name never hides the rest of its line: the description is
     refused.
+14. If I name a file of accepted changes, it's read, or the run is refused.
 
 ## Other rules
 - Descriptions are in the checker's own language. It doesn't read OpenAPI or Protocol Buffers.
@@ -72,4 +73,4 @@
 - Each copy of a stale line gets its own warning. Warnings come in the file's order, before the report
   or the list, and there are none if a file is refused.
 - An empty file of accepted changes is valid, and accepts nothing.
-- If `--accept` is given twice, only the last file is read.
+- A second `--accept` is refused even if it names the same file. Of two `--max-paths`, the last counts.

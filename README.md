@@ -106,6 +106,7 @@ Once the release is published, empty the file. A line that's stale or mistyped g
 - Blank lines and those that start with `#` are ignored. So are spaces and tabs at either end of a
   line, CR before LF, and a byte-order mark. If the file can't be read, or isn't UTF-8, the exit code
   is 2.
+- `--accept` takes one file. If it's given more than once, the exit code is 2, with no report.
 
 ## Descriptions
 

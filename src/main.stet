@@ -20,7 +20,7 @@ data Options {
   proposed: cli.File,        // the description of the next release
   max_paths: MaxPaths = 20,  // list at most N paths to each change in a message
   changes: Bool,             // list each change once, in place of the report
-  accept: cli.File?,         // let the changes pass that FILE lists, in lines from --changes
+  accept: List<cli.File>,    // let the changes pass that FILE lists, in lines from --changes
 }
 
 Options is cli.Cli {
@@ -82,7 +82,7 @@ fn load_accepted(file: cli.File) -> List<Line> {
 fn compare(options: Options, published: Description, proposed: Description) -> Outcome {
   proved require meaning.is_well_formed(published.shapes), meaning.is_well_formed(proposed.shapes)
   claim if succeeds {
-    if options.accept is some(file) {
+    if options.accept is [file] {
       any load_accepted(named) returned lines {
         named == file
           and result.left.is_empty() == acceptance.signs_off_all(published, proposed, lines)
@@ -93,7 +93,7 @@ fn compare(options: Options, published: Description, proposed: Description) -> O
   }
 
   claim if succeeds {
-    if options.accept is some(file) {
+    if options.accept is [file] {
       any load_accepted(named) returned lines {
         named == file
           and identical(
@@ -107,7 +107,7 @@ fn compare(options: Options, published: Description, proposed: Description) -> O
     }
   }
 
-  file = options.accept
+  [file] = options.accept
     else return Outcome { left: verdict.check(published, proposed, options.paths_needed()) }
   outcome = acceptance.check(published, proposed, options.paths_needed(), load_accepted(file))
   for number in outcome.stale_lines {
@@ -125,7 +125,7 @@ fn run(options: Options) -> u8 {
       any load(second) returned proposed {
         first == options.published
           and second == options.proposed
-          and if options.accept is some(file) {
+          and if options.accept is [file] {
             any load_accepted(third) returned lines {
               third == file
                 and result
@@ -135,6 +135,13 @@ fn run(options: Options) -> u8 {
             result == if meaning.breaks_nothing(published, proposed) { 0 } else { 1 }
           }
       }
+    }
+  }
+
+  // Nor is there one without each file of accepted changes that was named.
+  claim if succeeds {
+    every file in options.accept {
+      any load_accepted(named) returned _ { named == file }
     }
   }
 
@@ -164,6 +171,7 @@ fn run(options: Options) -> u8 {
     }
   }
 
+  if options.accept.size > 1 { fail Trouble { message: "--accept takes one file" } }
   published = load(options.published)
   proposed = load(options.proposed)
   outcome = compare(options, published, proposed)
@@ -186,7 +194,14 @@ fn main() -> u8 {
   claim every run(_) returned code { result == code }
   claim if run failed _ { result == 2 }
 
-  options = cli.read<Options>("breakcheck") catch e { return cli.report(e) }
+  options = cli.read<Options>("breakcheck", prints_help: false) catch e {
+    if e.reason is not :help { return cli.report(e) }
+
+    // --accept is a list only so that a second one is noticed, and refused.
+    for line in e.help { Console.print("{line}".trim_suffix(" (can be repeated)")) }
+    return 0
+  }
+
   run(options) catch e {
     io.print_error("breakcheck: {e.message}")
     trouble

@@ -563,10 +563,7 @@ test "with --accept, any file that can't be read is refused, with no report" wit
   })
 }
 
-const one_file_only = CommandResult {
-  exit_code: 2,
-  stderr: "breakcheck: --accept takes one file (see --help)\n",
-}
+const one_file_only = refusal("--accept takes one file")
 
 test "a second --accept is refused, with no report" with scenarios {
   options = each(
@@ -582,6 +579,15 @@ test "a second --accept is refused, with no report" with scenarios {
       expect run_command("old new {options}") == one_file_only
     },
   )
+}
+
+test "the help doesn't offer a second --accept" with scenarios {
+  with_tool(() => {
+    answer = run_command("--help")
+    expect answer.exit_code == 0
+    expect answer.stdout.lines()
+      .has("  --accept FILE  let the changes pass that FILE lists, in lines from --changes")
+  })
 }
 
 type AcceptedFile = first | second
