@@ -128,6 +128,35 @@ test "every use is listed on both sides, when the limit has room for them" with 
   })
 }
 
+// A profile leads to some linked types, and they only lead back to it through its account.
+fn linked_accounts(request: Str, count: Int) -> Text {
+  var text = "operation save \{ request: {request}, response: \{} }\n"
+    + `type Account = { profile: Profile } type Profile = { bio: text(..10), home?: T0 }`
+  for id in 0..count {
+    links = [1, 2, 3].map(at => "link{at}?: T{(id * 3 + at) % count}").join(", ")
+    text.add("\ntype T{id} = \{ owner?: Account, {links} }")
+  }
+
+  text
+}
+
+test "a huge --max-paths lists the few paths that there are" with scenarios {
+  count = each(20, 900)
+  (request, uses): (Text, List<Text>) = each(
+    ("Account", ["request"]),
+    (`{ mine: Account, shared?: list of Account }`, ["request.mine", "request.shared[]"]),
+  )
+  with_tool(() => {
+    finding = some_paths(
+      uses.map(path => "{path}.profile.bio"),
+      "The maximum length was 10, and is now 5.",
+      "Old clients may send text longer than 5 characters, which the service will refuse.",
+    )
+    expect run_on_change(linked_accounts(request, count), "..10", "..5", "--max-paths 1000000000")
+      == one_broken("save", finding)
+  })
+}
+
 test "a description that can't be read is refused, in either position" with scenarios {
   arguments = each("bad new", "old bad")
   with_tool(() => {
