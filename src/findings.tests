@@ -1,4 +1,5 @@
 import random { Rng }
+import tasks
 import ./resolve
 
 // Returns the findings in a request of type T.
@@ -130,6 +131,32 @@ test "with recursion, a limit keeps the shortest path, and as many others as fit
   expect listed.size == min(limit, all.size) and listed[0] == all[0]
   expect listed == all.filter(path => listed.has(path))
   if listed.size < all.size { expect line.ends_with(" ...") }
+}
+
+// Some of the records also lead to a knot of others, with any number of paths inside it. Its only
+// way out is to the top, whose one field every path has passed. So it adds none to the change.
+fn with_knot(edit rng: Rng, records: [Fields]) -> Text {
+  size = rng.between(1, 30)
+  var types = written(records).replace("type T = T0", `type T = { top: T0 }`)
+  for id in rng.sample(List.filled_by(records.size, id => id), min(records.size, 3)) {
+    types = types.replace("T{id} = \{", "T{id} = \{ knot?: K{rng.below(size)}")
+  }
+
+  for id in 0..size {
+    links = List.filled_by(rng.between(1, 5), at => "k{at}?: K{rng.below(size)}")
+    types.add(" type K{id} = \{ out?: T, {links.join(", ")} }")
+  }
+
+  types
+}
+
+test "room for paths that don't exist costs nothing" (seed: u64) {
+  var rng = random.new(seed)
+  records = random_records(edit rng, is_recursive: rng.chance(0.5))
+  types = with_knot(edit rng, records)
+  limits = tasks.Limits { cpu: :total(1s), memory: 1 << 26 }
+  expect tasks.isolated(limits: limits, () => paths_to_leaf(types, Int.max_value()))
+    == [all_paths(records, records.size).map(path => "top.{path}").join(" ") + " ..."]
 }
 
 // A few records with up to ten fields between them, which lead anywhere.
