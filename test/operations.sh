@@ -1,0 +1,45 @@
+#!/bin/sh
+# Runs the built program, $PROGRAM, on one edit in services with 10,000 operations.
+set -eu
+
+# Each run takes a few seconds.
+ulimit -t 20
+
+# Compares the files old and new with some options, and leaves what's printed in the file out.
+expect_exit() {
+  expected_code=$1
+  shift
+  code=0
+  "$PROGRAM" old new "$@" > out || code=$?
+  if [ "$code" != "$expected_code" ]; then
+    echo "with the options '$*', expected exit code $expected_code, but got $code"
+    exit 1
+  fi
+}
+
+expect_lines() {
+  count=$(grep -c -- "$2" out || true)
+  [ "$count" = "$1" ] || { echo "expected $1 lines with '$2', but got $count"; exit 1; }
+}
+
+# 2,000 types that all lead to each other. Only the first changes.
+tangle() {
+  awk -v limit="$1" 'BEGIN {
+    for (i = 0; i < 2000; i++) {
+      printf "type T%d = { name: text(..%d)", i, i == 0 ? limit : 10
+      for (j = 1; j <= 5; j++) printf ", link%d?: T%d", j, (i * 5 + j) % 2000
+      print " }"
+    }
+    for (i = 0; i < 10000; i++)
+      printf "operation op%d { request: T%d, response: T%d }\n", i, i % 2000, i % 2000
+  }'
+}
+
+tangle 10 > old
+tangle 5 > new
+expect_exit 1
+expect_lines 200000 '^  request.*\.name$'
+expect_lines 10000 'and more paths'
+echo 'type T0.name (request): The maximum length was 10, and is now 5.' > one
+expect_exit 0 --accept one
+expect_lines 1 '^Accepted changes in 10,000 of 10,000 operations'
