@@ -1,4 +1,4 @@
-// Finds the routes to one place that the shared search has missed. A route is a list of links.
+// Finds the routes to one place that routes.stet gave up on, though not always the shortest first.
 //
 // Any other route follows a known one for a while, and then turns off. So each route is walked
 // backward, looking for a turn from which the goal can be reached without the links before it. That
@@ -20,7 +20,7 @@ fn entrances_of(place_count: Size, links: [Link]) -> List<List<LinkId>> {
 }
 
 // Adds to the `known` routes from `start` to `goal`, until there are `max_paths` or there's no
-// other that follows no link twice. They're returned in the order that the search would give.
+// other that follows no link twice. They're returned shortest first, and then by their links.
 fn Breakage.with_detours(
   self,
   start: PlaceId,

@@ -2,19 +2,24 @@ import random { Rng }
 import tasks
 import ./resolve
 
-// Returns the findings in a request of type T.
-fn findings_in(types: Str, new_types: Str, max_paths: MaxPaths) -> List<Finding> {
+// Returns the findings in a request of type T. If it's hasty, it takes detours as soon as it can,
+// which types as small as these would seldom need.
+fn findings_in(types: Str, new_types: Str, max_paths: MaxPaths, is_hasty: Bool) -> List<Finding> {
   operation = ` operation put { request: T, response: {} }`
   published = resolve.read(types + operation)
   proposed = resolve.read(new_types + operation)
   root = comparison.root(:request, published.operations["put"], proposed.operations["put"])
   requests = Comparison(:request, published, proposed)
-  Breakage(requests, requests.broken_pairs([root])).findings(root, max_paths)
+  var breakage = Breakage(requests, requests.broken_pairs([root]))
+  if is_hasty { breakage.patience = 0 }
+  breakage.findings(root, max_paths)
 }
 
 // Returns a line of paths for each finding, after the type Leaf has changed.
-fn paths_to_leaf(types: Str, max_paths: MaxPaths = 20) -> List<Text> {
-  findings_in("type Leaf = text {types}", "type Leaf = boolean {types}", max_paths).map(finding => {
+fn paths_to_leaf(types: Str, max_paths: MaxPaths = 20, is_hasty: Bool = false) -> List<Text> {
+  found =
+    findings_in("type Leaf = text {types}", "type Leaf = boolean {types}", max_paths, is_hasty)
+  found.map(finding => {
     paths = finding.paths.map(path => path.map(spell).join(".")).join(" ")
     if finding.has_more_paths { "{paths} ..." } else { paths }
   })
@@ -101,10 +106,13 @@ fn all_paths(records: [Fields], goal: Size) -> List<Text> {
   paths
 }
 
-test "with room for them, the paths are just those that pass no field twice" (seed: u64) {
+test "with room for them, the paths are just those that pass no field twice" (
+  seed: u64,
+  is_hasty: Bool,
+) {
   var rng = random.new(seed)
   records = random_records(edit rng, is_recursive: true)
-  [line] = paths_to_leaf(written(records), 1_000_000) else panic("there's one change")
+  [line] = paths_to_leaf(written(records), 1_000_000, is_hasty) else panic("there's one change")
   expect line.trim_suffix(" ...") == all_paths(records, records.size).join(" ")
 }
 
@@ -119,14 +127,29 @@ test "without recursion, a limit keeps just the shortest paths, and says if ther
   expect paths_to_leaf(written(records), limit) == [all.first_items(limit).join(" ") + more]
 }
 
+// Each record has a few fields that lead a little way on, so many paths are equally long.
+test "of paths that are equally long, a limit keeps those whose fields come first" (seed: u64) {
+  var rng = random.new(seed)
+  count = rng.between(1, 7)
+  records: List<Fields> = List.filled_by(count, id => {
+    List.filled_by(rng.between(1, 3), at => ("f{at}", min(id + rng.between(1, 3), count)))
+  })
+
+  all = all_paths(records, count)
+  limit = rng.between(1, all.size)
+  more = if all.size > limit { " ..." } else { "" }
+  expect paths_to_leaf(written(records), limit) == [all[..limit].join(" ") + more]
+}
+
 test "with recursion, a limit keeps the shortest path, and as many others as fit, in order" (
   seed: u64,
+  is_hasty: Bool,
 ) {
   var rng = random.new(seed)
   records = random_records(edit rng, is_recursive: true)
   limit = rng.between(1, 8)
   all = all_paths(records, records.size)
-  [line] = paths_to_leaf(written(records), limit) else panic("there's one change")
+  [line] = paths_to_leaf(written(records), limit, is_hasty) else panic("there's one change")
   listed = line.trim_suffix(" ...").words().map(path => copy path)
   expect listed.size == min(limit, all.size) and listed[0] == all[0]
   expect listed == all.filter(path => listed.has(path))
@@ -189,6 +212,7 @@ fn has_more_paths_than(records: [Fields], goal: Size, count: Int) -> Bool {
 // Each change is to a record, so a path may pass through it, and through the other changes.
 test "each change in a tangle has as many paths as fit, and says just when there are more" (
   seed: u64,
+  is_hasty: Bool,
 ) {
   set_time_limit(120s)
   var rng = random.new(seed)
@@ -202,7 +226,7 @@ test "each change in a tangle has as many paths as fit, and says just when there
 
   paths_to = List.filled_by(records.size, id => all_paths(records, id))
   for limit in [1, 2, 3, 4, 6, 20] {
-    found = findings_in(before, after, limit)
+    found = findings_in(before, after, limit, is_hasty)
     expect found.size == changed.count(id => not paths_to[id].is_empty())
     for id in changed {
       all = paths_to[id]

@@ -102,32 +102,23 @@ spec fn Breakage.is_true_visit(self, visits: [Visit], start: PlaceId, visit: Vis
 spec fn Breakage.is_true_search(self, search: Search, start: PlaceId) -> Bool {
   search.visits.size > 0
     and search.visits[0].arrival is none
-    and (every id in search.turned_away { id < @places.size })
     and every visit in search.visits { @is_true_visit(search.visits, start, visit) }
 }
 
-spec fn Breakage.is_tried(self, search: Search, from: Size, link: LinkId) -> Bool {
-  (any visit in search.visits { visit.arrival == Arrival { previous_visit: from, link } })
-    or (link < @links.size
-      and search.turned_away.has(@links[link].to)
-      and search.visits_to.has(@links[link].to))
+// Whether a visit arrives at the end of `link` by it.
+spec fn Breakage.is_tried(self, search: Search, link: LinkId) -> Bool {
+  link < @links.size
+    and search.visits_to.get(@links[link].to) is some(listed)
+    and any at in listed { search.last_link(at) == link }
 }
 
+spec fn Search.last_link(self, visit: Size) -> LinkId? { @visits.get(visit)?.arrival?.link }
+
+// Whether the search has tried each link from its first `count` places.
 spec fn Breakage.is_explored(self, search: Search, count: Int) -> Bool {
-  count <= search.visits.size and every from in 0..count {
-    search.visits[from].place < @places.size
-      and every link in @places[search.visits[from].place].links { @is_tried(search, from, link) }
-  }
-}
-
-spec fn Breakage.is_marked(self, search: Search, marked: Set<PlaceId>) -> Bool {
-  (every id in search.turned_away { marked.has(id) })
-    and every id in marked { @is_passed_on(id, marked.keys()) }
-}
-
-spec fn Breakage.is_passed_on(self, id: PlaceId, marked: [PlaceId]) -> Bool {
-  if @places.get(id) is some(place) {
-    every link in place.links { link < @links.size and marked.has(@links[link].to) }
+  count <= search.visits_to.size and every at in 0..count {
+    @places.get(search.visits_to.keys()[at]) is some(place)
+      and every link in place.links { @is_tried(search, link) }
   }
 }
 
@@ -154,167 +145,5 @@ proof fn route_is_path(breakage: Breakage, start: PlaceId, route: [LinkId], goal
     step = breakage.links[link].step
     route_is_path(breakage, start, route[..last], breakage.place_at(start, route, last))
     comparison.follow_further(breakage.comparison, breakage.broken.keys()[start], earlier, step)
-  }
-}
-
-// Whether a visit is to `pair`, and either ends `path` or is to a marked place.
-spec fn Breakage.stands_for(
-  self,
-  search: Search,
-  marked: Set<PlaceId>,
-  at: Size,
-  path: [Step],
-  pair: Pair,
-) -> Bool {
-  search.visits.get(at) is some(visit)
-    and @broken.keys().get(visit.place) == pair
-    and (marked.has(visit.place) or @steps(search.route(at)) == path)
-}
-
-proof fn link_extends_visit(
-  breakage: Breakage,
-  search: Search,
-  start: PlaceId,
-  marked: Set<PlaceId>,
-  from: Size,
-  path: [Step],
-  outer: Pair,
-  step: Step,
-  inner: Pair,
-) {
-  require breakage.is_true_search(search, start), breakage.is_explored(search, search.visits.size)
-  require breakage.is_marked(search, marked), breakage.stands_for(search, marked, from, path, outer)
-  require breakage.comparison.inside(outer, step) == inner, breakage.broken.has(inner)
-  claim any at in 0..search.visits.size {
-    breakage.stands_for(search, marked, at, path + [step], inner)
-  }
-
-  ids = breakage.places[search.visits[from].place].links
-  if ids.first_where(id => breakage.links.get(id)?.step == step) is some(link) {
-    to = breakage.links[link].to
-    if search.visits.find_where(visit => visit.arrival == Arrival { previous_visit: from, link })
-        is some(at) {
-      prove if marked.has(search.visits[from].place) { marked.has(to) }
-
-      // The link was followed, and that visit ends the longer path.
-      prove breakage.stands_for(search, marked, at, path + [step], inner)
-    } else {
-      prove breakage.stands_for(search, marked, search.visits_to[to][0], path + [step], inner)
-    }
-  }
-}
-
-proof fn path_has_a_visit(
-  breakage: Breakage,
-  search: Search,
-  start: PlaceId,
-  marked: Set<PlaceId>,
-  root: Pair,
-  path: [Step],
-  pair: Pair,
-) {
-  require breakage.is_true_search(search, start), breakage.is_explored(search, search.visits.size)
-  require breakage.is_marked(search, marked), breakage.broken.keys().get(start) == root
-  require breakage.comparison.is_covered(root, breakage.broken)
-  require breakage.comparison.follow(root, path) == pair, breakage.comparison.is_broken(pair)
-  claim any at in 0..search.visits.size { breakage.stands_for(search, marked, at, path, pair) }
-  decreases path.size
-
-  if path.size == 0 {
-    // The first visit ends the empty path.
-    prove breakage.stands_for(search, marked, 0, path, pair)
-  } else {
-    messages = breakage.comparison
-    earlier = path[..path.size - 1]
-    step = path[path.size - 1]
-    comparison.follow_further(messages, root, earlier, step)
-    if messages.follow(root, earlier) is some(outer) {
-      comparison.broken_part_breaks(messages, outer, step, pair)
-      path_has_a_visit(breakage, search, start, marked, root, earlier, outer)
-      prove every from in 0..search.visits.size {
-        if breakage.stands_for(search, marked, from, earlier, outer) {
-          any at in 0..search.visits.size { breakage.stands_for(search, marked, at, path, pair) }
-        }
-      } by {
-        link_extends_visit(breakage, search, start, marked, from, earlier, outer, step, pair)
-      }
-    }
-  }
-}
-
-// Whether `finding` is about the place `id`, and has all the paths that the search found to it.
-spec fn Breakage.is_finding_at(
-  self,
-  search: Search,
-  start: PlaceId,
-  marked: Set<PlaceId>,
-  id: PlaceId,
-  finding: Finding,
-) -> Bool {
-  search.visits_to.get(id) is some(visits)
-    and @broken.keys().get(start) is some(root)
-    and @broken.keys().get(id) is some(pair)
-    and finding.is_about(@comparison, root, pair)
-    and finding.has_more_paths == marked.has(id)
-    and every visit in visits {
-      any path in finding.paths { path == @steps(search.route(visit)) }
-    }
-}
-
-spec fn Breakage.is_reported(
-  self,
-  search: Search,
-  start: PlaceId,
-  marked: Set<PlaceId>,
-  id: PlaceId,
-  problem: Problem,
-  found: [Finding],
-) -> Bool {
-  any finding in found {
-    finding.problem == problem and @is_finding_at(search, start, marked, id, finding)
-  }
-}
-
-proof fn problem_is_reported(
-  breakage: Breakage,
-  search: Search,
-  start: PlaceId,
-  marked: Set<PlaceId>,
-  root: Pair,
-  found: [Finding],
-  route: Route,
-  problem: Problem,
-) {
-  require breakage.is_true_search(search, start), breakage.is_explored(search, search.visits.size)
-  require breakage.is_marked(search, marked), breakage.broken.keys().get(start) == root
-  require breakage.comparison.is_covered(root, breakage.broken)
-  require every id, _ in search.visits_to {
-    id < breakage.places.size and every each in breakage.places[id].problems {
-      breakage.is_reported(search, start, marked, id, each, found)
-    }
-  }
-
-  require breakage.comparison.leads_to(root, route, problem)
-  claim any finding in found { finding.covers(breakage.comparison, root, route, problem) }
-
-  if breakage.comparison.follow(root, route.steps) is some(pair) {
-    comparison.problem_breaks(breakage.comparison, pair, problem)
-    path_has_a_visit(breakage, search, start, marked, root, route.steps, pair)
-    prove every at in 0..search.visits.size {
-      if breakage.stands_for(search, marked, at, route.steps, pair) {
-        any finding in found { finding.covers(breakage.comparison, root, route, problem) }
-      }
-    } by {
-      id = search.visits[at].place
-      prove breakage.is_reported(search, start, marked, id, problem, found)
-      prove every finding in found {
-        if finding.problem == problem
-            and breakage.is_finding_at(search, start, marked, id, finding) {
-          finding.covers(breakage.comparison, root, route, problem)
-        }
-      } by {
-        prove search.visits_to[id].has(at)
-      }
-    }
   }
 }

@@ -2,107 +2,6 @@
 // and the first search only misses a trail if it's been through a place that's full.
 part of findings
 
-// Whether the path to each visit has all the links of the path to its shortcut.
-spec fn are_shortcuts_true(visits: [Visit]) -> Bool {
-  every at, visit in visits {
-    visit.shortcut <= at
-      and every link in route_to(visits, visit.shortcut) { route_to(visits, at).has(link) }
-  }
-}
-
-spec fn is_true_shortcut(visits: [Visit], next: Visit) -> Bool {
-  arrival = next.arrival else return next.shortcut == visits.size
-  arrival.previous_visit < visits.size
-    and next.shortcut < visits.size
-    and every link in route_to(visits, next.shortcut) {
-      route_to(visits, arrival.previous_visit).has(link)
-    }
-}
-
-proof fn shortcuts_are_kept(visits: [Visit], next: Visit) {
-  require are_shortcuts_true(visits), is_true_shortcut(visits, next)
-  claim are_shortcuts_true(visits + [next])
-
-  prove every at in 0..visits.size { route_to(visits + [next], at) == route_to(visits, at) }
-}
-
-spec fn Search.is_full(self, place: PlaceId, max_paths: Int) -> Bool {
-  @turned_away.has(place) and @visits_to.get(place) is some(visits) and visits.size >= max_paths
-}
-
-spec fn Search.has_no_room(self, max_paths: Int) -> Bool {
-  every _, visits in @visits_to { visits.size >= max_paths }
-}
-
-// Whether the search followed `link` from a visit, or had one of its two reasons not to.
-spec fn Breakage.is_fairly_tried(
-  self,
-  search: Search,
-  max_paths: Int,
-  from: Size,
-  link: LinkId,
-) -> Bool {
-  (any visit in search.visits { visit.arrival == Arrival { previous_visit: from, link } })
-    or search.route(from).has(link)
-    or (link < @links.size and search.is_full(@links[link].to, max_paths))
-}
-
-spec fn Breakage.is_fairly_explored(self, search: Search, max_paths: Int, count: Int) -> Bool {
-  count <= search.visits.size and every from in 0..count {
-    every link, exit in @links {
-      if exit.from == search.visits[from].place { @is_fairly_tried(search, max_paths, from, link) }
-    }
-  }
-}
-
-// Whether `crowded` has each place that's full, and all that they lead to.
-spec fn Breakage.is_crowding(self, search: Search, max_paths: Int, crowded: Set<PlaceId>) -> Bool {
-  (every id in search.turned_away {
-    if search.is_full(id, max_paths) { crowded.has(id) }
-  }) and every id in crowded { @is_passed_on(id, crowded.keys()) }
-}
-
-proof fn trail_has_a_visit(
-  breakage: Breakage,
-  search: Search,
-  max_paths: Int,
-  crowded: Set<PlaceId>,
-  start: PlaceId,
-  trail: [LinkId],
-  goal: PlaceId,
-) {
-  require breakage.is_true_search(search, start), breakage.is_crowding(search, max_paths, crowded)
-  require breakage.is_fairly_explored(search, max_paths, search.visits.size)
-  require breakage.is_trail(start, trail, goal), not crowded.has(goal)
-  claim any at in 0..search.visits.size {
-    search.visits[at].place == goal and search.route(at) == trail
-  }
-
-  decreases trail.size
-
-  if trail.last() is some(link) {
-    earlier = trail[..trail.size - 1]
-    outer = breakage.links[link].from
-    prove not crowded.has(outer) and not earlier.has(link)
-    trail_has_a_visit(breakage, search, max_paths, crowded, start, earlier, outer)
-    prove every from in 0..search.visits.size {
-      if search.visits[from].place == outer and search.route(from) == earlier {
-        any at in 0..search.visits.size {
-          search.visits[at].place == goal and search.route(at) == trail
-        }
-      }
-    } by {
-      prove breakage.is_fairly_tried(search, max_paths, from, link)
-      if search.visits.find_where(visit => visit.arrival == Arrival { previous_visit: from, link })
-          is some(at) {
-        prove search.visits[at].place == goal and search.route(at) == trail
-      }
-    }
-  } else {
-    prove search.visits[0].place == goal and search.route(0) == trail
-  }
-}
-
 // The links that a path follows from `start`.
 spec fn Breakage.route_along(self, start: PlaceId, path: [Step]) -> [LinkId] {
   decreases path.size

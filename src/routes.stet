@@ -1,0 +1,168 @@
+// Finds the shortest routes to one place. A route is a list of links.
+//
+// One search of a message finds the shortest route to every place, and each other way into it. Any
+// other route to a goal joins a known one by such a way, and follows it from there. So the work for
+// one goal depends on the routes that are listed, and not on the limit or the rest of the message.
+part of findings
+
+// The end of one route, which extends the route of an earlier visit. `depth` is its length.
+type Visit { place: PlaceId, arrival: Arrival? = none, depth: Size = 0 }
+type Arrival { previous_visit: Size, link: LinkId }
+
+// The visits are in the order of their routes: shortest first, and then by their links.
+type Search {
+  visits: List<Visit> = [],
+  visits_to: Map<PlaceId, List<Size>> = Map(),
+  ranks: List<Int> = [],  // The order by links alone, of the visits that no other extends.
+}
+  claim every at, visit in @visits {
+    @visits_to.get(visit.place) is some(listed)
+      and listed.has(at)
+      and listed[0] <= at
+      and (if visit.arrival is some(arrival) { arrival.previous_visit < at })
+  }
+  claim every id, listed in @visits_to {
+    listed.size > 0 and every at in listed { at < @visits.size and @visits[at].place == id }
+  }
+
+// This is a breadth-first search, which only goes on from its first visit to each place.
+fn Breakage.search(self, start: PlaceId) -> Search {
+  proved require start < @places.size
+  claim @is_true_search(result, start) and @is_explored(result, result.visits_to.size)
+
+  var search = Search {}, next = 0
+  search.add(Visit { place: start })
+  while next < search.visits_to.size {
+    from = search.visits_to.key_at(next)
+    previous_visit = search.visits_to[from][0]
+    depth = search.visits[previous_visit].depth + 1
+    for link in @places[from].links {
+      search.add(Visit { place: @links[link].to, arrival: Arrival { previous_visit, link }, depth })
+    }
+
+    next += 1
+  }
+
+  search.ranks = ranks_of(search.visits)
+  search
+}
+
+fn Search.add(edit self, visit: Visit) {
+  proved require if visit.arrival is some(arrival) { arrival.previous_visit < @visits.size }
+  claim @visits == old @visits + [visit]
+
+  @visits_to.get_or_insert(visit.place, []).push(@visits.size)
+  @visits.push(visit)
+}
+
+// Each visit gets a range of ranks that's wide enough for all that extend it, and shares it out.
+fn ranks_of(visits: [Visit]) -> List<Int> {
+  var widths = List.filled(visits.size, 1), ranks = List.filled(visits.size, 0)
+  for at, visit in reverse visits {
+    if visit.arrival is some(arrival) { widths[arrival.previous_visit] += widths[at] }
+  }
+
+  for at, visit in visits {
+    arrival = visit.arrival else continue
+    ranks[at] = ranks[arrival.previous_visit]
+    ranks[arrival.previous_visit] += widths[at]
+  }
+
+  ranks
+}
+
+fn Search.links_to(self, visit: Size) -> List<LinkId> {
+  claim result == @route(visit)
+
+  var links = List<LinkId>(), at = visit
+  while @visits[at].arrival is some(arrival) {
+    invariant @route(at) + links.reversed() == @route(visit)
+
+    links.push(arrival.link)
+    at = arrival.previous_visit
+  }
+
+  links.reverse()
+  links
+}
+
+// A route that's been tried, after `number` others.
+type Tried { number: Int, route: Frozen<List<LinkId>> }
+
+// The route that enters `place` as its `nth` visit does, and then follows `known` from its link
+// `at`. It stands for all those that end in that way, or that enter as a later visit does.
+type Join { known: Tried, at: Size, place: PlaceId, nth: Size, order: (Int, Int, Int) }
+
+fn is_before(a: Join, b: Join) -> Bool { a.order < b.order }
+
+// Adds a Join to `waiting`, if the place has that many visits.
+fn Search.offer(self, edit waiting: Heap<Join>, known: Tried, at: Size, place: PlaceId, nth: Size) {
+  visit = @visits_to[place].get(nth) else return
+  order = (@visits[visit].depth + known.route.size - at, @ranks[visit], known.number)
+  waiting.push(Join { known, at, place, nth, order }, is_before)
+}
+
+// Offers the other ways into each place that `known` reaches after `from..to` links.
+fn Breakage.offer_joins(
+  self,
+  search: Search,
+  start: PlaceId,
+  edit waiting: Heap<Join>,
+  known: Tried,
+  from: Size,
+  to: Size,
+) {
+  for at in from..to {
+    place = if at == 0 { start } else { @links[known.route[at - 1]].to }
+    search.offer(edit waiting, known, at, place, 1)
+  }
+}
+
+// Returns how many links have to be cut from the start of a route, to leave none that's repeated.
+fn repeated_part(route: [LinkId]) -> Size {
+  var passed = Set<LinkId>()
+  for at, link in reverse route {
+    if not passed.add(link) { return at + 1 }
+  }
+
+  0
+}
+
+// `has_more` counts the routes that follow a link twice, though those are never listed.
+type Routes { listed: List<List<LinkId>>, has_more: Bool }
+
+// On a cycle, any number of the next shortest routes may follow a link twice. So if it takes too
+// long to find one that doesn't, the rest are left to detours.stet.
+fn Breakage.routes_to(
+  self,
+  search: Search,
+  start: PlaceId,
+  goal: PlaceId,
+  max_paths: MaxPaths,
+) -> Routes {
+  var listed: List<List<LinkId>> = [search.links_to(search.visits_to[goal][0])]
+  var waiting = Heap<Join>(), number = 0, has_skipped = false, wasted = 0
+  shortest = Tried { number, route: Frozen.of(listed[0]) }
+  @offer_joins(search, start, edit waiting, shortest, 0, shortest.route.size + 1)
+  while listed.size < max_paths and waiting.pop(is_before) is some(join) {
+    if wasted > @patience {
+      return Routes { listed: @with_detours(start, goal, listed, max_paths), has_more: true }
+    }
+
+    head = search.links_to(search.visits_to[join.place][join.nth])
+    number += 1
+    tried = Tried { number, route: Frozen.of(head + join.known.route[join.at..]) }
+    repeated = repeated_part(tried.route)
+    search.offer(edit waiting, join.known, join.at, join.place, join.nth + 1)
+    @offer_joins(search, start, edit waiting, tried, repeated, head.size)
+    if repeated == 0 {
+      listed.push(tried.route)
+      wasted = 0
+    } else {
+      has_skipped = true
+      wasted += tried.route.size
+    }
+  }
+
+  Routes { listed, has_more: has_skipped or not waiting.is_empty() }
+}
