@@ -4,7 +4,7 @@
 // endless. So a path never passes through the same field twice, and only the first few are listed.
 // routes.stet finds those, and detours.stet takes over if too many turn out to pass a field twice.
 // The limit never hides a problem, and a finding says if it has more paths.
-part detours, detours_proofs, findings_proofs, fullness_proofs, routes
+part detours, detours_proofs, findings_proofs, fullness_proofs, routes, routes_proofs
 
 import ./comparison { Comparison, Route }
 import ./judge { Pair, Problem, Side, Step }
@@ -162,6 +162,15 @@ pub fn Breakage.findings(self, root: Pair, max_paths: MaxPaths) -> List<Finding>
   search = @search(start)
   var findings = List<Finding>()
   for id, _ in search.visits_to {
+    invariant if @comparison.is_covered(root, @broken) {
+      every done, _ in search.visits_to {
+        _rest.has(done)
+          or (done < @places.size and every problem in @places[done].problems {
+            @is_reported(root, done, problem, findings)
+          })
+      }
+    }
+
     if @places[id].problems.is_empty() { continue }
     routes = @routes_to(search, start, id, max_paths)
     added = @places[id].problems.map(problem => Finding {
@@ -172,7 +181,36 @@ pub fn Breakage.findings(self, root: Pair, max_paths: MaxPaths) -> List<Finding>
       has_more_paths: routes.has_more,
     })
 
+    prove every route in routes.listed {
+      @comparison.follow(root, @steps(route)) == @broken.keys()[id]
+    } by {
+      route_is_path(self, start, route, id)
+    }
+
+    prove every finding in added { finding.is_about(@comparison, root, @broken.keys()[id]) }
+    prove every finding in added { finding.is_true(@comparison, root) }
+    prove every finding in added {
+      if @comparison.is_covered(root, @broken) {
+        @is_finding_at(root, id, finding) and finding.is_full(@comparison, root, max_paths)
+      }
+    } by {
+      routes_cover_finding(self, start, root, id, routes.listed, finding)
+      trails_fill_finding(self, start, root, id, routes.listed, finding, max_paths)
+    }
+
     findings.append(added)
+  }
+
+  prove if @comparison.is_covered(root, @broken) { are_complete(findings, @comparison, root) } by {
+    prove every route: Route {
+      every problem: Problem {
+        if @comparison.leads_to(root, route, problem) {
+          any finding in findings { finding.covers(@comparison, root, route, problem) }
+        }
+      }
+    } by {
+      problem_is_reported(self, search, start, root, findings, route, problem)
+    }
   }
 
   findings

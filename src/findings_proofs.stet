@@ -1,5 +1,5 @@
-// Why the findings are right. Each visit ends a true path. And from each visit, every link is
-// either followed, or leads to a place that's been visited and is marked as having more paths.
+// Why the findings are right. Each visit ends a true path, and every link from a visited place is
+// tried. So each place that a path leads to is visited, and gets its findings.
 part of findings
 
 // Whether this link goes where its step really leads from `pair`.
@@ -87,10 +87,11 @@ spec fn Breakage.steps(self, route: [LinkId]) -> [Step] {
   route.map(link => @links.get(link)?.step else Step.item)
 }
 
-spec fn Breakage.is_true_visit(self, visits: [Visit], start: PlaceId, visit: Visit) -> Bool {
+spec fn Breakage.is_true_visit(self, search: Search, start: PlaceId, visit: Visit) -> Bool {
   visit.place < @places.size
     and if visit.arrival is some(arrival) {
-      visits.get(arrival.previous_visit) is some(previous)
+      search.visits.get(arrival.previous_visit) is some(previous)
+        and search.visits_to[previous.place][0] == arrival.previous_visit
         and previous.place < @places.size
         and @places[previous.place].links.has(arrival.link)
         and @links.get(arrival.link)?.to == visit.place
@@ -102,7 +103,7 @@ spec fn Breakage.is_true_visit(self, visits: [Visit], start: PlaceId, visit: Vis
 spec fn Breakage.is_true_search(self, search: Search, start: PlaceId) -> Bool {
   search.visits.size > 0
     and search.visits[0].arrival is none
-    and every visit in search.visits { @is_true_visit(search.visits, start, visit) }
+    and every visit in search.visits { @is_true_visit(search, start, visit) }
 }
 
 // Whether a visit arrives at the end of `link` by it.
@@ -120,6 +121,10 @@ spec fn Breakage.is_explored(self, search: Search, count: Int) -> Bool {
     @places.get(search.visits_to.keys()[at]) is some(place)
       and every link in place.links { @is_tried(search, link) }
   }
+}
+
+spec fn Breakage.is_whole_search(self, search: Search, start: PlaceId) -> Bool {
+  @is_true_search(search, start) and @is_explored(search, search.visits_to.size)
 }
 
 proof fn visit_ends_its_route(breakage: Breakage, search: Search, start: PlaceId, at: Size) {
@@ -145,5 +150,91 @@ proof fn route_is_path(breakage: Breakage, start: PlaceId, route: [LinkId], goal
     step = breakage.links[link].step
     route_is_path(breakage, start, route[..last], breakage.place_at(start, route, last))
     comparison.follow_further(breakage.comparison, breakage.broken.keys()[start], earlier, step)
+  }
+}
+
+// Whether a problem at the place `id` has a finding, which covers each path that leads there.
+spec fn Breakage.is_reported(
+  self,
+  root: Pair,
+  id: PlaceId,
+  problem: Problem,
+  found: [Finding],
+) -> Bool {
+  any finding in found {
+    finding.problem == problem and @is_finding_at(root, id, finding)
+  }
+}
+
+spec fn Breakage.is_finding_at(self, root: Pair, id: PlaceId, finding: Finding) -> Bool {
+  @broken.keys().get(id) is some(pair)
+    and finding.is_about(@comparison, root, pair)
+    and (finding.has_more_paths or every route: Route {
+      if @comparison.follow(root, route.steps) == pair {
+        any path in finding.paths { path == route.steps }
+      }
+    })
+}
+
+proof fn routes_cover_finding(
+  breakage: Breakage,
+  start: PlaceId,
+  root: Pair,
+  goal: PlaceId,
+  routes: [List<LinkId>],
+  finding: Finding,
+) {
+  require breakage.broken.keys().get(start) == root
+  require breakage.comparison.is_covered(root, breakage.broken)
+  require breakage.broken.keys().get(goal) is some(pair)
+    and finding.is_about(breakage.comparison, root, pair)
+  require finding.has_more_paths or every walk: Walk {
+    if breakage.is_route(start, walk.links, goal) { is_among(walk.links, routes) }
+  }
+
+  require finding.paths.size == routes.size
+  require every at, route in routes { finding.paths[at] == breakage.steps(route) }
+  claim breakage.is_finding_at(root, goal, finding)
+
+  pair = breakage.broken.keys()[goal]
+  comparison.problem_breaks(breakage.comparison, pair, finding.problem)
+  prove every route: Route {
+    if not finding.has_more_paths and breakage.comparison.follow(root, route.steps) == pair {
+      any path in finding.paths { path == route.steps }
+    }
+  } by {
+    walk = Walk { links: breakage.route_along(start, route.steps) }
+    path_is_route(breakage, start, root, route.steps, goal)
+    prove is_among(walk.links, routes)
+  }
+}
+
+proof fn problem_is_reported(
+  breakage: Breakage,
+  search: Search,
+  start: PlaceId,
+  root: Pair,
+  found: [Finding],
+  route: Route,
+  problem: Problem,
+) {
+  require breakage.is_whole_search(search, start), breakage.broken.keys().get(start) == root
+  require breakage.comparison.is_covered(root, breakage.broken)
+  require every id, _ in search.visits_to {
+    id < breakage.places.size
+      and every each in breakage.places[id].problems { breakage.is_reported(root, id, each, found) }
+  }
+
+  require breakage.comparison.leads_to(root, route, problem)
+  claim any finding in found { finding.covers(breakage.comparison, root, route, problem) }
+
+  if breakage.comparison.follow(root, route.steps) is some(pair) {
+    comparison.problem_breaks(breakage.comparison, pair, problem)
+    prove breakage.broken.has(pair)
+    if breakage.broken.position(pair) is some(id) {
+      path_is_route(breakage, start, root, route.steps, id)
+      route_has_a_visit(breakage, search, start, breakage.route_along(start, route.steps), id)
+      prove breakage.is_reported(root, id, problem, found)
+    }
   }
 }

@@ -1,5 +1,5 @@
 // Why a finding with room lists every path that passes no field twice. Each such path is a trail,
-// and the first search only misses a trail if it's been through a place that's full.
+// and `routes_to` misses no trail while it has room.
 part of findings
 
 // The links that a path follows from `start`.

@@ -28,15 +28,22 @@ type Search {
 // This is a breadth-first search, which only goes on from its first visit to each place.
 fn Breakage.search(self, start: PlaceId) -> Search {
   proved require start < @places.size
-  claim @is_true_search(result, start) and @is_explored(result, result.visits_to.size)
+  claim @is_whole_search(result, start)
 
   var search = Search {}, next = 0
   search.add(Visit { place: start })
   while next < search.visits_to.size {
+    invariant @is_true_search(search, start) and 0 <= next and @is_explored(search, next)
+
     from = search.visits_to.key_at(next)
     previous_visit = search.visits_to[from][0]
     depth = search.visits[previous_visit].depth + 1
-    for link in @places[from].links {
+    for at, link in @places[from].links {
+      invariant search.visits_to.keys().get(next) == from
+      invariant search.visits_to[from][0] == previous_visit
+      invariant @is_true_search(search, start) and @is_explored(search, next)
+      invariant every done in @places[from].links[..at] { @is_tried(search, done) }
+
       search.add(Visit { place: @links[link].to, arrival: Arrival { previous_visit, link }, depth })
     }
 
@@ -50,6 +57,10 @@ fn Breakage.search(self, start: PlaceId) -> Search {
 fn Search.add(edit self, visit: Visit) {
   proved require if visit.arrival is some(arrival) { arrival.previous_visit < @visits.size }
   claim @visits == old @visits + [visit]
+  claim (old @visits_to).keys().is_prefix_of(@visits_to.keys())
+  claim every id, listed in old @visits_to {
+    @visits_to.get(id) is some(now) and listed.is_prefix_of(now)
+  }
 
   @visits_to.get_or_insert(visit.place, []).push(@visits.size)
   @visits.push(visit)
@@ -97,6 +108,18 @@ fn is_before(a: Join, b: Join) -> Bool { a.order < b.order }
 
 // Adds a Join to `waiting`, if the place has that many visits.
 fn Search.offer(self, edit waiting: Heap<Join>, known: Tried, at: Size, place: PlaceId, nth: Size) {
+  claim every join in waiting.items() {
+    (old waiting).items().has(join)
+      or (join.known.route == known.route and join.at == at and join.place == place)
+  }
+
+  claim every walk: Walk {
+    if @is_waiting(walk.links, (old waiting).items())
+        or @joins(walk.links, known.route, at, place, nth) {
+      @is_waiting(walk.links, waiting.items())
+    }
+  }
+
   visit = @visits_to[place].get(nth) else return
   order = (@visits[visit].depth + known.route.size - at, @ranks[visit], known.number)
   waiting.push(Join { known, at, place, nth, order }, is_before)
@@ -112,7 +135,28 @@ fn Breakage.offer_joins(
   from: Size,
   to: Size,
 ) {
+  proved require to <= known.route.size + 1
+  claim every goal: PlaceId {
+    if @is_route(start, known.route, goal) and @are_joins(start, (old waiting).items(), goal) {
+      @are_joins(start, waiting.items(), goal)
+    }
+  }
+
+  claim every walk: Walk {
+    if search.is_waiting(walk.links, (old waiting).items())
+        or @joins_within(search, start, walk.links, known.route, from, to) {
+      search.is_waiting(walk.links, waiting.items())
+    }
+  }
+
   for at in from..to {
+    invariant every walk: Walk {
+      if search.is_waiting(walk.links, (old waiting).items())
+          or @joins_within(search, start, walk.links, known.route, from, at) {
+        search.is_waiting(walk.links, waiting.items())
+      }
+    }
+
     place = if at == 0 { start } else { @links[known.route[at - 1]].to }
     search.offer(edit waiting, known, at, place, 1)
   }
@@ -120,8 +164,12 @@ fn Breakage.offer_joins(
 
 // Returns how many links have to be cut from the start of a route, to leave none that's repeated.
 fn repeated_part(route: [LinkId]) -> Size {
+  claim result == 0 or is_repeated(route, result)
+
   var passed = Set<LinkId>()
   for at, link in reverse route {
+    invariant every each in passed { route[at..].has(each) }
+
     if not passed.add(link) { return at + 1 }
   }
 
@@ -140,11 +188,38 @@ fn Breakage.routes_to(
   goal: PlaceId,
   max_paths: MaxPaths,
 ) -> Routes {
+  proved require @is_whole_search(search, start), search.visits_to.has(goal)
+  claim result.listed.size > 0 and @are_routes(start, result.listed, goal)
+  claim result.listed.size >= max_paths or @has_trails(start, goal, [], result.listed, [])
+  claim result.has_more or every walk: Walk {
+    if @is_route(start, walk.links, goal) { is_among(walk.links, result.listed) }
+  }
+
+  proof visit_ends_its_route(self, search, start, search.visits_to[goal][0])
+  proof first_route_is_direct(self, search, start, search.visits_to[goal][0], goal)
   var listed: List<List<LinkId>> = [search.links_to(search.visits_to[goal][0])]
   var waiting = Heap<Join>(), number = 0, has_skipped = false, wasted = 0
   shortest = Tried { number, route: Frozen.of(listed[0]) }
   @offer_joins(search, start, edit waiting, shortest, 0, shortest.route.size + 1)
+  prove every walk: Walk {
+    if @is_route(start, walk.links, goal) {
+      walk.links == listed[0] or search.is_waiting(walk.links, waiting.items())
+    }
+  } by {
+    walk_joins_shortest(self, search, start, walk.links, listed[0], goal)
+  }
+
   while listed.size < max_paths and waiting.pop(is_before) is some(join) {
+    invariant listed.size > 0 and @is_branch(start, listed[0], 0, goal)
+    invariant @are_routes(start, listed, goal) and @are_joins(start, waiting.items(), goal)
+    invariant every walk: Walk {
+      if @is_route(start, walk.links, goal) {
+        is_among(walk.links, listed)
+          or search.is_waiting(walk.links, waiting.items())
+          or (has_skipped and not @is_trail(start, walk.links, goal))
+      }
+    }
+
     if wasted > @patience {
       return Routes { listed: @with_detours(start, goal, listed, max_paths), has_more: true }
     }
@@ -152,9 +227,30 @@ fn Breakage.routes_to(
     head = search.links_to(search.visits_to[join.place][join.nth])
     number += 1
     tried = Tried { number, route: Frozen.of(head + join.known.route[join.at..]) }
+    proof visit_ends_its_route(self, search, start, search.visits_to[join.place][join.nth])
+    proof join_is_route(self, start, head, join.known.route, join.at, goal)
     repeated = repeated_part(tried.route)
     search.offer(edit waiting, join.known, join.at, join.place, join.nth + 1)
     @offer_joins(search, start, edit waiting, tried, repeated, head.size)
+    prove every walk: Walk {
+      if @is_route(start, walk.links, goal)
+          and search.joins(walk.links, join.known.route, join.at, join.place, join.nth) {
+        search.is_waiting(walk.links, waiting.items())
+          or if repeated == 0 {
+            walk.links == tried.route
+          } else {
+            not @is_trail(start, walk.links, goal)
+          }
+      }
+    } by {
+      join_is_split(self, search, start, walk.links, join, head, tried.route, goal)
+      if repeated > 0
+          and (walk.links == tried.route
+            or @joins_within(search, start, walk.links, tried.route, 0, repeated)) {
+        repeat_is_no_trail(self, search, start, walk.links, tried.route, repeated, goal)
+      }
+    }
+
     if repeated == 0 {
       listed.push(tried.route)
       wasted = 0
