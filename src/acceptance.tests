@@ -1,3 +1,4 @@
+import tasks
 import ./resolve
 
 test "only spaces, tabs, CR before LF and a first byte-order mark are dropped from a line" {
@@ -147,4 +148,33 @@ test "a line that's needed as a full one isn't also read as a short one" {
   expect left_by(release, ["only in b: {id_line}"]) == (["a: {id_line}"], [])
   expect left_by(release, [id_line, "only in b: {id_line}"]) == (["b: {buyer}"], [2])
   expect left_by(release, [id_line, "only in b: {id_line}", buyer]) == ([], [2])
+}
+
+// ## What accepted changes cost
+
+// 150 types that all lead to each other, and 100 operations.
+fn linked(created: Str) -> Description {
+  var text = ""
+  for id in 0..150 {
+    links = [1, 2, 3].map(at => "link{at}?: T{(id * 3 + at) % 150}").join(", ")
+    text.add("type T{id} = \{ created: {created}, {links} }\n")
+    if id < 100 {
+      text.add("operation op{id} \{ request: T{id}, response: T{id} }\n")
+    }
+  }
+
+  resolve.read(text)
+}
+
+test "accepting a change to every type takes no more memory than listing them" {
+  published = linked("integer")
+  proposed = linked("text")
+  omitted = each(0, 1)
+  outcome = tasks.isolated(limits: tasks.Limits { memory: 100 << 20 }, () => {
+    saved = changes.list(verdict.check(published, proposed, 1), Wording(published, proposed))
+    check(published, proposed, 20, read(saved)[omitted..])
+  })
+
+  expect outcome.accepted_count == 100 and outcome.left.size == 100 * omitted
+  for _, damage in outcome.left { expect damage is :changed([left]) and left.paths.size == 20 }
 }

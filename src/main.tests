@@ -517,6 +517,43 @@ test "a line accepts neither the other direction nor another limit" with scenari
   })
 }
 
+test "a finding that's left has all its paths, below changes that are accepted" with scenarios {
+  before = `
+    type Order = { created: integer, buyer?: Customer, payer?: Customer }
+    type Customer = { created: integer, address?: Address }
+    type Address = { created: integer }
+    operation get { request: {}, response: Order }
+    operation find { request: {}, response: Order }
+    operation who { request: {}, response: Customer }
+    `
+  lines = """
+    type Order.created (response): This was an integer, and is now text.
+    type Customer.created (response): This was an integer, and is now text.
+    only in get: type Address.created (response): This was an integer, and is now text.
+    """
+  with_release(before, before.replace("integer", "text"), () => {
+    expect run_accepting(lines) == CommandResult {
+      exit_code: 1,
+      stdout: """
+        operation find
+          response.buyer.address.created
+          response.payer.address.created
+            This was an integer, and is now text.
+            Old clients may receive text, which they don't expect.
+
+        operation who
+          response.address.created
+            This was an integer, and is now text.
+            Old clients may receive text, which they don't expect.
+
+        Accepted changes in 3 of 3 operations.
+        Other breaking changes in 2 of 3 operations.
+
+        """,
+    }
+  })
+}
+
 test "with both options, the list has what's left, even with quoted names" with scenarios {
   before = `
     type Page = { "page #"?: integer }
