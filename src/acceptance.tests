@@ -1,3 +1,4 @@
+import random
 import tasks
 import ./resolve
 
@@ -177,4 +178,34 @@ test "accepting a change to every type takes no more memory than listing them" {
 
   expect outcome.accepted_count == 100 and outcome.left.size == 100 * omitted
   for _, damage in outcome.left { expect damage is :changed([left]) and left.paths.size == 20 }
+}
+
+// Each type uses the next twice, so a change to the nth has 2^n paths. Those near the top may be
+// left, and the rest are accepted in one way or another.
+test "an accepted change costs nothing for its paths, and those left keep all of theirs" (
+  seed: u64,
+) {
+  var rng = random.new(seed), text = "", file = List<Text>(), left = List<Int>()
+  depth = rng.between(30, 60)
+  for id in 0..depth {
+    is_changed = id == depth - 1 or rng.chance(0.5)
+    text.add("type T{id} = \{ v: {if is_changed { "V" } else { "boolean" }}, ")
+    text.add("a: T{id + 1}, b: T{id + 1} }\n")
+    line = "type T{id}.v (request): This was text, and is now an integer."
+    if is_changed and id < 6 and rng.chance(0.5) {
+      left.push(id)
+    } else if is_changed {
+      file.push(if rng.chance(0.5) { line } else { "only in put: {line}" })
+    }
+  }
+
+  text.add("type T{depth} = \{} operation put \{ request: T0, response: \{} }")
+  published = resolve.read(text.replace("V", "text"))
+  proposed = resolve.read(text.replace("V", "integer").replace("T", each("T", "Renamed")))
+  outcome = tasks.isolated(limits: tasks.Limits { cpu: :total(1s), memory: 1 << 24 }, () => {
+    check(published, proposed, Int.max_value(), read(file.join("\n")))
+  })
+
+  found = if outcome.left.get("put") is some(:changed(kept)) { kept } else { [] }
+  expect found.map(finding => finding.paths.size) == left.map(id => 1 << id)
 }
