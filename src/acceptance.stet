@@ -155,9 +155,14 @@ pub fn check(
       and is_part_of(rest, damage)
   }
 
-  affected = verdict.check(published, proposed, max_paths)
+  // Lines don't depend on paths, and only the findings that are left will show any.
+  affected = verdict.check(published, proposed, 1)
   matches = match_lines(lines, affected, published, proposed)
-  left = without(affected, matches.accepted)
+  var left = without(affected, matches.accepted)
+  if max_paths > 1 and not left.is_empty() {
+    left = verdict.relisted(left, published, proposed, max_paths)
+  }
+
   prove every name: Text {
     every change: Change {
       reports(left, name, change)

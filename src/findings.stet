@@ -81,6 +81,20 @@ pub spec fn are_complete(found: [Finding], messages: Comparison, root: Pair) -> 
   }
 }
 
+pub spec fn is_same_change(first: Finding, second: Finding) -> Bool {
+  first.side == second.side and first.pair == second.pair and first.problem == second.problem
+}
+
+// Whether the finding has just the paths that a search for its place gives. Those can't depend on
+// which other findings were asked for.
+pub spec fn Breakage.gives(self, root: Pair, max_paths: MaxPaths, finding: Finding) -> Bool {
+  start = @broken.position(root) else return false
+  id = @broken.position(finding.pair) else return false
+  search = @search(start)
+  search.visits_to.has(id)
+    and finding == @finding(id, finding.problem, @routes_to(search, start, id, max_paths))
+}
+
 // One side's broken pairs, and the steps between them. `places` is in the order of `broken`.
 pub type Breakage {
   pub readonly comparison: Comparison,
@@ -158,6 +172,8 @@ pub fn Breakage.findings(self, root: Pair, max_paths: MaxPaths) -> List<Finding>
     every finding in result { finding.is_full(@comparison, root, max_paths) }
   }
 
+  claim every finding in result { @gives(root, max_paths, finding) }
+
   start = @broken.position(root) else return []
   search = @search(start)
   var findings = List<Finding>()
@@ -173,13 +189,7 @@ pub fn Breakage.findings(self, root: Pair, max_paths: MaxPaths) -> List<Finding>
 
     if @places[id].problems.is_empty() { continue }
     routes = @routes_to(search, start, id, max_paths)
-    added = @places[id].problems.map(problem => Finding {
-      side: @comparison.side,
-      pair: @broken.key_at(id),
-      problem,
-      paths: routes.listed.map(route => @path_along(route)),
-      has_more_paths: routes.has_more,
-    })
+    added = @places[id].problems.map(problem => @finding(id, problem, routes))
 
     prove every route in routes.listed {
       @comparison.follow(root, @steps(route)) == @broken.keys()[id]
@@ -214,6 +224,40 @@ pub fn Breakage.findings(self, root: Pair, max_paths: MaxPaths) -> List<Finding>
   }
 
   findings
+}
+
+// Returns those of a message's findings that are on this side, as they'd be with another limit.
+pub fn Breakage.relisted(self, root: Pair, found: [Finding], max_paths: MaxPaths) -> List<Finding> {
+  claim every finding in result {
+    @gives(root, max_paths, finding) and any other in found { is_same_change(finding, other) }
+  }
+
+  claim every other in found {
+    other.side != @comparison.side or any finding in result { is_same_change(finding, other) }
+  }
+
+  if not found.any(finding => finding.side == @comparison.side) { return [] }
+  start = @broken.position(root) else panic("a message with findings is broken")
+  search = @search(start)
+  var findings = List<Finding>(), routes = Map<PlaceId, Routes>()
+  for finding in found {
+    if finding.side != @comparison.side { continue }
+    id = @broken.position(finding.pair) else panic("a pair with a problem is broken")
+    if not routes.has(id) { routes[id] = @routes_to(search, start, id, max_paths) }
+    findings.push(@finding(id, finding.problem, routes[id]))
+  }
+
+  findings
+}
+
+fn Breakage.finding(self, id: PlaceId, problem: Problem, routes: Routes) -> Finding {
+  Finding {
+    side: @comparison.side,
+    pair: @broken.key_at(id),
+    problem,
+    paths: routes.listed.map(route => @path_along(route)),
+    has_more_paths: routes.has_more,
+  }
 }
 
 fn Breakage.path_along(self, route: [LinkId]) -> List<Step> {

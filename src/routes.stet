@@ -188,7 +188,8 @@ fn Breakage.routes_to(
   goal: PlaceId,
   max_paths: MaxPaths,
 ) -> Routes {
-  proved require @is_whole_search(search, start), search.visits_to.has(goal)
+  require search.visits_to.has(goal)
+  proved require @is_whole_search(search, start)
   claim result.listed.size > 0 and @are_routes(start, result.listed, goal)
   claim result.listed.size >= max_paths or @has_trails(start, goal, [], result.listed, [])
   claim result.has_more or every walk: Walk {

@@ -254,27 +254,10 @@ fn check_side(
     Damage.changed(found).is_full(published, proposed, name, max_paths)
   }
 
-  var roots = Map<Text, Pair>()
-  for name, operation in published.operations {
-    invariant every done, before in published.operations {
-      if not _rest.has(done) and proposed.operations.get(done) is some(after) {
-        roots.get(done) == comparison.root(side, before, after)
-      }
-    }
-
-    invariant every known, pair in roots {
-      published.operations.get(known) is some(before)
-        and proposed.operations.get(known) is some(after)
-        and pair == comparison.root(side, before, after)
-    }
-
-    if proposed.operations.get(name) is some(revised) {
-      roots[name] = comparison.root(side, operation, revised)
-    }
-  }
-
+  roots = roots_of(side, published, proposed)
   messages = Comparison(side, published, proposed)
-  broken = messages.broken_pairs(roots.values())
+  breakage = breakage_of(messages, roots)
+  spec broken = breakage.broken
   prove every _, root in roots { broken.has(root) or messages.is_safe(root) }
   prove every twins: Set<Twins> {
     if is_same_service(published, proposed, twins) {
@@ -287,7 +270,6 @@ fn check_side(
     unbroken_needs_no_findings(messages, root, broken)
   }
 
-  breakage = Breakage(messages, broken)
   var found = Map<Text, List<Finding>>()
   for name, root in roots {
     invariant every done, top in roots {
@@ -314,4 +296,70 @@ fn check_side(
   }
 
   found
+}
+
+// Returns the top of this side's message, for each operation that hasn't been removed.
+fn roots_of(side: Side, published: Description, proposed: Description) -> Map<Text, Pair> {
+  claim every name, before in published.operations {
+    if proposed.operations.get(name) is some(after) {
+      result.get(name) == comparison.root(side, before, after)
+    }
+  }
+
+  claim every name, pair in result {
+    published.operations.get(name) is some(before)
+      and proposed.operations.get(name) is some(after)
+      and pair == comparison.root(side, before, after)
+  }
+
+  var roots = Map<Text, Pair>()
+  for name, operation in published.operations {
+    invariant every done, before in published.operations {
+      if not _rest.has(done) and proposed.operations.get(done) is some(after) {
+        roots.get(done) == comparison.root(side, before, after)
+      }
+    }
+
+    invariant every known, pair in roots {
+      published.operations.get(known) is some(before)
+        and proposed.operations.get(known) is some(after)
+        and pair == comparison.root(side, before, after)
+    }
+
+    if proposed.operations.get(name) is some(revised) {
+      roots[name] = comparison.root(side, operation, revised)
+    }
+  }
+
+  roots
+}
+
+fn breakage_of(messages: Comparison, roots: Map<Text, Pair>) -> Breakage {
+  Breakage(messages, messages.broken_pairs(roots.values()))
+}
+
+// Returns some of a verdict's findings as `check` gives them with this limit, without looking for
+// paths to any others.
+pub fn relisted(
+  affected: Map<Text, Damage>,
+  published: Description,
+  proposed: Description,
+  max_paths: MaxPaths,
+) -> Map<Text, Damage> {
+  request_roots = roots_of(:request, published, proposed)
+  response_roots = roots_of(:response, published, proposed)
+  requests = breakage_of(Comparison(:request, published, proposed), request_roots)
+  responses = breakage_of(Comparison(:response, published, proposed), response_roots)
+  var listed = Map<Text, Damage>()
+  for name, damage in affected {
+    listed[name] = match damage {
+      :removed => :removed
+      :changed(found) => :changed(
+        requests.relisted(request_roots[name], found, max_paths)
+          + responses.relisted(response_roots[name], found, max_paths)
+      )
+    }
+  }
+
+  listed
 }

@@ -67,6 +67,13 @@ expect_lines 1 '^Accepted changes in 599 of 600 operations'
 expect_round_trip 30
 expect_lines 1 '^type T[0-9]*\.name, now type Renamed'
 
+# Every type is edited, in both directions. Only the paths to a change that's left are worked out.
+linked 10 > old
+sed 's/text(..10)/boolean/' old > new
+expect_round_trip 1800
+expect_exit 1 --accept most
+expect_lines 12000 '^  response.*\.name$'
+
 # 50,000 changes in one record.
 wide() {
   awk -v leaf="$1" 'BEGIN {

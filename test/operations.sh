@@ -43,6 +43,9 @@ expect_lines 10000 'and more paths'
 echo 'type T0.name (request): The maximum length was 10, and is now 5.' > one
 expect_exit 0 --accept one
 expect_lines 1 '^Accepted changes in 10,000 of 10,000 operations'
+sed 's/^/only in op0: /' one > first
+expect_exit 1 --accept first
+expect_lines 199980 '^  request.*\.name$'
 
 # However the types are linked, an operation may only cost a pass over them, and the paths that it
 # lists. Link j of type i leads to the type that the awk expression $2 names, if there's one. The
