@@ -151,8 +151,9 @@ pub fn check(
   }
 
   claim every name, rest in result.left {
-    verdict.check(published, proposed, max_paths).get(name) is some(damage)
-      and is_part_of(rest, damage)
+    if verdict.check(published, proposed, max_paths) returns plain {
+      plain.get(name) is some(damage) and is_part_of(rest, damage)
+    }
   }
 
   // Lines don't depend on paths, and only the findings that are left will show any.
@@ -172,6 +173,23 @@ pub fn check(
   }
 
   prove every name, damage in left { reports(left, name, first_change(damage, name)) }
+  prove every name, rest in left { rest.has_own_paths(published, proposed, name, max_paths) }
+
+  prove every name, rest in left {
+    if verdict.check(published, proposed, max_paths) returns plain {
+      plain.get(name) is some(damage) and is_part_of(rest, damage)
+    }
+  } by {
+    if verdict.check(published, proposed, max_paths) returns plain {
+      prove reports(plain, name, first_change(rest, name))
+      prove every change: Change {
+        if reports(left, name, change) { reports(plain, name, change) }
+      }
+
+      own_paths_make_a_part(rest, plain[name], published, proposed, name, max_paths)
+    }
+  }
+
   Outcome {
     left,
     accepted_count: matches.accepted.size,

@@ -256,3 +256,35 @@ proof fn matcher_follows_rule(
   prove matcher.shared.has(short)
     == not every other: Text { is_alone_in(other, change, published, proposed) }
 }
+
+proof fn own_paths_make_a_part(
+  rest: Damage,
+  damage: Damage,
+  published: Description,
+  proposed: Description,
+  name: Text,
+  max_paths: MaxPaths,
+) {
+  require rest.has_own_paths(published, proposed, name, max_paths),
+    damage.has_own_paths(published, proposed, name, max_paths)
+  require rest is not :changed([])
+  require every change: Change {
+    if rest.has(name, change) { damage.has(name, change) }
+  }
+
+  claim is_part_of(rest, damage)
+
+  prove damage.has(name, first_change(rest, name))
+
+  if (rest, damage) is (:changed(kept), :changed(found)) {
+    prove every first in kept {
+      every second in found {
+        if change_of(first) == change_of(second) { first == second }
+      }
+    } by {
+      verdict.own_paths_are_the_same(first, second, published, proposed, name, max_paths)
+    }
+
+    prove every finding in kept { damage.has(name, change_of(finding)) }
+  }
+}

@@ -187,6 +187,8 @@ pub fn Breakage.findings(self, root: Pair, max_paths: MaxPaths) -> List<Finding>
       }
     }
 
+    invariant every finding in findings { @gives(root, max_paths, finding) }
+
     if @places[id].problems.is_empty() { continue }
     routes = @routes_to(search, start, id, max_paths)
     added = @places[id].problems.map(problem => @finding(id, problem, routes))
@@ -199,6 +201,7 @@ pub fn Breakage.findings(self, root: Pair, max_paths: MaxPaths) -> List<Finding>
 
     prove every finding in added { finding.is_about(@comparison, root, @broken.keys()[id]) }
     prove every finding in added { finding.is_true(@comparison, root) }
+    prove every finding in added { @gives(root, max_paths, finding) }
     prove every finding in added {
       if @comparison.is_covered(root, @broken) {
         @is_finding_at(root, id, finding) and finding.is_full(@comparison, root, max_paths)
@@ -228,6 +231,7 @@ pub fn Breakage.findings(self, root: Pair, max_paths: MaxPaths) -> List<Finding>
 
 // Returns those of a message's findings that are on this side, as they'd be with another limit.
 pub fn Breakage.relisted(self, root: Pair, found: [Finding], max_paths: MaxPaths) -> List<Finding> {
+  claim every finding in result { finding.side == @comparison.side }
   claim every finding in result {
     @gives(root, max_paths, finding) and any other in found { is_same_change(finding, other) }
   }
@@ -240,7 +244,19 @@ pub fn Breakage.relisted(self, root: Pair, found: [Finding], max_paths: MaxPaths
   start = @broken.position(root) else panic("a message with findings is broken")
   search = @search(start)
   var findings = List<Finding>(), routes = Map<PlaceId, Routes>()
-  for finding in found {
+  for at, finding in found {
+    invariant every id, known in routes {
+      search.visits_to.has(id) and identical(known, @routes_to(search, start, id, max_paths))
+    }
+
+    invariant every done in findings {
+      @gives(root, max_paths, done) and any other in found { is_same_change(done, other) }
+    }
+
+    invariant every other in found[..at] {
+      other.side != @comparison.side or any done in findings { is_same_change(done, other) }
+    }
+
     if finding.side != @comparison.side { continue }
     id = @broken.position(finding.pair) else panic("a pair with a problem is broken")
     if not routes.has(id) { routes[id] = @routes_to(search, start, id, max_paths) }

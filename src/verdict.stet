@@ -135,6 +135,30 @@ pub spec fn Damage.is_full(
     }
 }
 
+// Whether the finding has the paths that a search gives, in this operation and with this limit.
+spec fn has_own_paths(
+  finding: Finding,
+  published: Description,
+  proposed: Description,
+  name: Text,
+  max_paths: MaxPaths,
+) -> Bool {
+  roots = roots_of(finding.side, published, proposed)
+  root = roots.get(name) else return false
+  breakage_of(Comparison(finding.side, published, proposed), roots).gives(root, max_paths, finding)
+}
+
+pub spec fn Damage.has_own_paths(
+  self,
+  published: Description,
+  proposed: Description,
+  name: Text,
+  max_paths: MaxPaths,
+) -> Bool {
+  :changed(found) = self else return true
+  every finding in found { has_own_paths(finding, published, proposed, name, max_paths) }
+}
+
 // Returns the damage to each published operation that's affected, by name.
 pub fn check(
   published: Description,
@@ -156,6 +180,7 @@ pub fn check(
   }
 
   claim is_exact(result, published, proposed)
+  claim every name, damage in result { damage.has_own_paths(published, proposed, name, max_paths) }
 
   requests = check_side(:request, published, proposed, max_paths)
   responses = check_side(:response, published, proposed, max_paths)
@@ -182,6 +207,10 @@ pub fn check(
     invariant every done, damage in affected { damage.is_right(published, proposed, done) }
     invariant every done, damage in affected {
       damage.is_full(published, proposed, done, max_paths)
+    }
+
+    invariant every done, damage in affected {
+      damage.has_own_paths(published, proposed, done, max_paths)
     }
 
     if not proposed.operations.has(name) {
@@ -254,6 +283,10 @@ fn check_side(
     Damage.changed(found).is_full(published, proposed, name, max_paths)
   }
 
+  claim every name, found in result {
+    every finding in found { has_own_paths(finding, published, proposed, name, max_paths) }
+  }
+
   roots = roots_of(side, published, proposed)
   messages = Comparison(side, published, proposed)
   breakage = breakage_of(messages, roots)
@@ -286,6 +319,10 @@ fn check_side(
       roots.get(done) is some(top) and every finding in listed {
         finding.side == side and finding.is_full(messages, top, max_paths)
       }
+    }
+
+    invariant every done, listed in found {
+      every finding in listed { has_own_paths(finding, published, proposed, done, max_paths) }
     }
 
     if breakage.broken.has(root) {
@@ -335,7 +372,15 @@ fn roots_of(side: Side, published: Description, proposed: Description) -> Map<Te
 }
 
 fn breakage_of(messages: Comparison, roots: Map<Text, Pair>) -> Breakage {
+  claim identical(result.comparison, messages)
+
   Breakage(messages, messages.broken_pairs(roots.values()))
+}
+
+pub spec fn have_same_changes(first: Damage, second: Damage, name: Text) -> Bool {
+  (first is :removed) == (second is :removed)
+    and (first is :changed([])) == (second is :changed([]))
+    and every change: Change { first.has(name, change) == second.has(name, change) }
 }
 
 // Returns some of a verdict's findings as `check` gives them with this limit, without looking for
@@ -346,19 +391,42 @@ pub fn relisted(
   proposed: Description,
   max_paths: MaxPaths,
 ) -> Map<Text, Damage> {
+  claim every name: Text { result.has(name) == affected.has(name) }
+
+  claim every name, damage in result {
+    damage.has_own_paths(published, proposed, name, max_paths)
+      and affected.get(name) is some(before)
+      and have_same_changes(damage, before, name)
+  }
+
   request_roots = roots_of(:request, published, proposed)
   response_roots = roots_of(:response, published, proposed)
   requests = breakage_of(Comparison(:request, published, proposed), request_roots)
   responses = breakage_of(Comparison(:response, published, proposed), response_roots)
   var listed = Map<Text, Damage>()
   for name, damage in affected {
-    listed[name] = match damage {
-      :removed => :removed
-      :changed(found) => :changed(
-        requests.relisted(request_roots[name], found, max_paths)
-          + responses.relisted(response_roots[name], found, max_paths)
-      )
+    invariant every done: Text {
+      listed.has(done) == (affected.has(done) and not _rest.has(done))
     }
+
+    invariant every done, after in listed {
+      after.has_own_paths(published, proposed, done, max_paths)
+        and affected.get(done) is some(before)
+        and have_same_changes(after, before, done)
+    }
+
+    :changed(found) = damage else {
+      listed[name] = damage
+      continue
+    }
+
+    sent = requests.relisted(request_roots[name], found, max_paths)
+    received = responses.relisted(response_roots[name], found, max_paths)
+    prove every finding in sent { has_own_paths(finding, published, proposed, name, max_paths) }
+    prove every finding in received { has_own_paths(finding, published, proposed, name, max_paths) }
+    both = sent + received
+    proof findings_keep_changes(both, found, name)
+    listed[name] = :changed(both)
   }
 
   listed
