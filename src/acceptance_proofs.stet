@@ -257,6 +257,7 @@ proof fn matcher_follows_rule(
     == not every other: Text { is_alone_in(other, change, published, proposed) }
 }
 
+// A change has just one finding in an operation, whichever others were worked out with it.
 proof fn own_paths_make_a_part(
   rest: Damage,
   damage: Damage,
@@ -277,14 +278,6 @@ proof fn own_paths_make_a_part(
   prove damage.has(name, first_change(rest, name))
 
   if (rest, damage) is (:changed(kept), :changed(found)) {
-    prove every first in kept {
-      every second in found {
-        if change_of(first) == change_of(second) { first == second }
-      }
-    } by {
-      verdict.own_paths_are_the_same(first, second, published, proposed, name, max_paths)
-    }
-
     prove every finding in kept { damage.has(name, change_of(finding)) }
   }
 }

@@ -203,9 +203,7 @@ proof fn routes_cover_finding(
       any path in finding.paths { path == route.steps }
     }
   } by {
-    walk = Walk { links: breakage.route_along(start, route.steps) }
     path_is_route(breakage, start, root, route.steps, goal)
-    prove is_among(walk.links, routes)
   }
 }
 
@@ -230,7 +228,6 @@ proof fn problem_is_reported(
 
   if breakage.comparison.follow(root, route.steps) is some(pair) {
     comparison.problem_breaks(breakage.comparison, pair, problem)
-    prove breakage.broken.has(pair)
     if breakage.broken.position(pair) is some(id) {
       path_is_route(breakage, start, root, route.steps, id)
       route_has_a_visit(breakage, search, start, breakage.route_along(start, route.steps), id)

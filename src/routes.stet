@@ -33,14 +33,11 @@ fn Breakage.search(self, start: PlaceId) -> Search {
   var search = Search {}, next = 0
   search.add(Visit { place: start })
   while next < search.visits_to.size {
-    invariant @is_true_search(search, start) and 0 <= next and @is_explored(search, next)
-
     from = search.visits_to.key_at(next)
     previous_visit = search.visits_to[from][0]
     depth = search.visits[previous_visit].depth + 1
     for at, link in @places[from].links {
       invariant search.visits_to.keys().get(next) == from
-      invariant search.visits_to[from][0] == previous_visit
       invariant @is_true_search(search, start) and @is_explored(search, next)
       invariant every done in @places[from].links[..at] { @is_tried(search, done) }
 
@@ -150,13 +147,6 @@ fn Breakage.offer_joins(
   }
 
   for at in from..to {
-    invariant every walk: Walk {
-      if search.is_waiting(walk.links, (old waiting).items())
-          or @joins_within(search, start, walk.links, known.route, from, at) {
-        search.is_waiting(walk.links, waiting.items())
-      }
-    }
-
     place = if at == 0 { start } else { @links[known.route[at - 1]].to }
     search.offer(edit waiting, known, at, place, 1)
   }

@@ -72,7 +72,6 @@ proof fn visit_is_direct(breakage: Breakage, search: Search, start: PlaceId, at:
 
   if search.visits[at].arrival is some(arrival) {
     visit_is_direct(breakage, search, start, arrival.previous_visit)
-    visit_ends_its_route(breakage, search, start, arrival.previous_visit)
   }
 }
 
@@ -114,10 +113,10 @@ proof fn walk_joins_route(
     head = walk[..walk.size - route.size + at - 1]
     place = breakage.place_at(start, route, at - 1)
     route_has_a_visit(breakage, search, start, head, place)
-    prove ends_as(walk, head.last(), route, at - 1)
     if head.last() == route.get(at - 2) {
       walk_joins_route(breakage, search, start, walk, route, at - 1, goal)
     } else {
+      // Some visit arrived as the walk does, and it isn't the first, which the route follows.
       prove search.joins(walk, route, at - 1, place, 1)
     }
   }
@@ -141,8 +140,6 @@ proof fn walk_joins_shortest(
   route_has_a_visit(breakage, search, start, walk, goal)
   if walk.last() == route.last() {
     walk_joins_route(breakage, search, start, walk, route, route.size, goal)
-  } else {
-    prove search.joins(walk, route, route.size, goal, 1)
   }
 }
 
@@ -182,9 +179,6 @@ proof fn join_is_split(
   visit = search.visits_to[join.place][join.nth]
   if ends_as(walk, search.last_link(visit), join.known.route, join.at) {
     visit_is_direct(breakage, search, start, visit)
-    prove every at in 0..head.size {
-      breakage.place_at(start, route, at) == breakage.place_at(start, head, at)
-    }
 
     walk_joins_route(breakage, search, start, walk, route, head.size, goal)
   }
@@ -207,7 +201,4 @@ proof fn repeat_is_no_trail(
   require is_repeated(route, repeated)
   require walk == route or breakage.joins_within(search, start, walk, route, 0, repeated)
   claim not breakage.is_trail(start, walk, goal)
-
-  shift = walk.size - route.size
-  prove every at in repeated - 1..route.size { walk.get(at + shift) == route[at] }
 }

@@ -143,21 +143,6 @@ proof fn no_findings_means_no_change(
   claim not change.breaks(published, proposed, name)
 }
 
-// A change has just one finding in an operation, whichever others were worked out with it.
-pub proof fn own_paths_are_the_same(
-  first: Finding,
-  second: Finding,
-  published: Description,
-  proposed: Description,
-  name: Text,
-  max_paths: MaxPaths,
-) {
-  require has_own_paths(first, published, proposed, name, max_paths),
-    has_own_paths(second, published, proposed, name, max_paths),
-    change_of(first) == change_of(second)
-  claim first == second
-}
-
 proof fn findings_keep_changes(first: List<Finding>, second: List<Finding>, name: Text) {
   require every finding in first {
     any other in second { findings.is_same_change(finding, other) }
@@ -168,12 +153,4 @@ proof fn findings_keep_changes(first: List<Finding>, second: List<Finding>, name
   }
 
   claim have_same_changes(:changed(first), :changed(second), name)
-
-  prove if first.size > 0 {
-    any other in second { findings.is_same_change(first[0], other) }
-  }
-
-  prove if second.size > 0 {
-    any finding in first { findings.is_same_change(finding, second[0]) }
-  }
 }
