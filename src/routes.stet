@@ -2,7 +2,7 @@
 //
 // One search of a message finds the shortest route to every place, and each other way into it. Any
 // other route to a goal joins a known one by such a way, and follows it from there. So the work for
-// one goal depends on the routes that are listed, and not on the limit or the rest of the message.
+// one goal depends on the routes that are tried, and not on how many more the limit has room for.
 part of findings
 
 // The end of one route, which extends the route of an earlier visit. `depth` is its length.
@@ -118,6 +118,9 @@ fn Search.offer(self, edit waiting: Heap<Join>, known: Tried, at: Size, place: P
   }
 
   visit = @visits_to[place].get(nth) else return
+
+  // This is the order by length and then by links, without building the route. Two that begin with
+  // the same visit are in the order of the routes that they join.
   order = (@visits[visit].depth + known.route.size - at, @ranks[visit], known.number)
   waiting.push(Join { known, at, place, nth, order }, is_before)
 }

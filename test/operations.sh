@@ -2,8 +2,8 @@
 # Runs the built program, $PROGRAM, on one edit in services with 10,000 operations.
 set -eu
 
-# Each run takes a few seconds.
-ulimit -t 20
+# No run takes more than about ten seconds. Searching for 20 paths to every type takes a minute.
+ulimit -t 30
 
 # Compares the files old and new with some options, and leaves what's printed in the file out.
 expect_exit() {
