@@ -1,11 +1,7 @@
 # Notes
 
 ## Open questions
-- **May one short line accept several changes?** Here it may not, since rules 9 and 10 outrank the
-  ticket. If `id` and `buyer` were each an `Id`, and are now each written out as an integer, those are
-  two changes, and `type Id (response): …` fits both. Had you signed off `id`, it would hide `buyer`.
-  So it accepts neither, and gets the warning. They need their full lines, or `only in` if they're in
-  different operations. This also goes for a type that's split, or written out in two places.
+None.
 
 ## Rules that must always hold
 1. If the checker passes an operation, the service still accepts every request that my old client
@@ -30,7 +26,9 @@
 12. A file that made a release pass before there were short lines still does.
 13. A `#` straight after a case's unquoted name never hides the rest of its line: the description is
     refused.
-14. If I name a file of accepted changes, it's read, or the run is refused.
+14. With `--accept`, each finding that's left is just as the plain report gives it, with the same
+    paths.
+15. If I name a file of accepted changes, it's read, or the run is refused.
 
 ## Other rules
 - Descriptions are in the checker's own language. It doesn't read OpenAPI or Protocol Buffers.
@@ -64,6 +62,8 @@
 - When several fields move from one named type to the same new one, that's one change, with one line.
 - A short line, which leaves out `, now PLACE`, accepts a change only if it fits no other: in the whole
   release, or with `only in`, in that operation. Changes that other lines accept count too.
+- So if two uses of `Id` are each written out as an integer, `type Id (response): …` accepts neither,
+  and gets the warning. The same goes for a type that's split.
 - A change whose place reads the same in both descriptions has no `, now` part. Its line accepts it,
   and only it, whatever else those words fit.
 - While the file needs such a line with no `only in`, the same words after `only in` accept no other

@@ -98,6 +98,8 @@ Once the release is published, empty the file. A line that's stale or mistyped g
   repeat or overlap.
 - A short line leaves out `, now PLACE`, and the rest has to match exactly. It works with `only in`
   too, and whether the type was renamed, written out in place, or something was moved into a type.
+- **A short line names only the published place.** So if you undo the edit, and make the same one at
+  another use of that type, the line still accepts it, with no warning. A full line doesn't.
 - No line accepts two changes. If you split a changed type, or write it out in two places, one short
   line fits several. It then accepts none of them, or just the one whose full line it is. Give each
   its full line, or if they're in different operations, give them all `only in`. Don't leave one of
@@ -173,6 +175,9 @@ in both is judged both ways.
 Removing an operation is breaking, and adding one is safe. Operations, fields and cases are matched
 by name, so renaming one removes it and adds another.
 
+**Pointing a field at another type compares the two types,** and all that they lead to. Among linked
+types, that can list thousands of changes, none of which names that field.
+
 ## Paths
 
 In a path, `.name` is a field, `[]` is a list's item and `<name>` is what a choice's case holds, as in
@@ -211,7 +216,8 @@ With `--accept`, those hold apart from accepted changes. These are proved too, i
 src/acceptance_proofs.stet and src/changes.stet:
 
 - **Accepting one change hides no other.** An operation passes just if each change that breaks it, at
-  any depth, has a line that accepts it there. Every other change keeps its findings, unaltered.
+  any depth, has a line that accepts it there. Every other change keeps its findings, with the same
+  paths as in the plain report.
 - **A line has to single out its change.** A change is accepted just by its full line, or by a short
   line that fits no other change, and that no other change needs as its full line. With `only in`, a
   line applies to that operation alone, and only has to fit no other change there.
@@ -239,7 +245,8 @@ These are proved of the code around it:
   instead (src/main.stet).
 - **The output is about the files that you named.** Both descriptions are read whole, in the order
   given. What's printed with a 0 or a 1 is the report, or the list, of their findings that aren't
-  accepted.
+  accepted. There's no verdict unless each file of accepted changes was read. Taking the files' names
+  from the command line is only tested.
 
 The proofs cover runs that finish, with no panic and enough memory. The rest is only tested:
 
@@ -261,8 +268,11 @@ The proofs cover runs that finish, with no panic and enough memory. The rest is 
   all lead to each other, on a chain of 100,000, on chains of 50,000 that are shared in 16 ways, and
   on 2,000 changes below a recursive type. Each of those changes needs a search of its own, so that
   time grows with the square of their number. Both options are run on 900 linked types with 600
-  operations and 30 edits, and on 50,000 changes in one record, with full lines and short ones.
+  operations and up to 900 edits, and on 50,000 changes in one record, with full lines and short ones.
+  One edit is run with 10,000 operations, on 2,000 types that are linked in five ways.
+- That room for paths that don't exist costs nothing, and nor do an accepted change's paths beyond
+  the first. Generated releases are run with the highest limit on paths, in bounded time and memory.
 
-The use of memory is neither proved nor tested. It grows with the number of changes times the number
-of operations that they break, even if they're all accepted. With 900 edits in place of those 30,
-`--accept` takes 10 GB, or 0.6 GB with `--max-paths 1`, which gives the same exit code.
+Memory grows with the number of changes times the number of operations that they break, even if
+they're all accepted. With 900 linked types that all change, in both directions of 600 operations,
+`--changes` and `--accept` each take 1.1 GB. The plain report also holds every path that it prints.
