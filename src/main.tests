@@ -8,8 +8,9 @@ const proposed: Str = embed "../examples/proposed.api"
 const accepted: Str = embed "../examples/accepted.txt"
 const expected_report: Str = embed "../examples/report.txt"
 
-fn with_tool(scene: fn()) {
-  scenarios.run(main, autostart: false, files: [("old", published), ("new", proposed)], scene)
+// Runs `scene` on a machine that has these descriptions in the files old and new.
+fn with_release(before: Str, after: Str, scene: fn()) {
+  scenarios.run(main, autostart: false, files: [("old", before), ("new", after)], scene)
 }
 
 fn refusal(message: Str) -> CommandResult {
@@ -17,7 +18,7 @@ fn refusal(message: Str) -> CommandResult {
 }
 
 test "the exit code says whether the release is breaking" with scenarios {
-  with_tool(() => {
+  with_release(published, proposed, () => {
     expect run_command("old new") == CommandResult { exit_code: 1, stdout: expected_report }
     expect run_command("new new")
       == CommandResult { stdout: "No breaking changes in 3 operations.\n" }
@@ -25,21 +26,11 @@ test "the exit code says whether the release is breaking" with scenarios {
 }
 
 test "--max-paths limits the paths to each change" with scenarios {
-  with_tool(() => {
-    shortened = expected_report.replace(
-      "request.shipping.postcode",
-      "... and more paths, through shared or recursive types",
-    )
+  with_release(published, proposed, () => {
+    shortened = expected_report.replace("request.shipping.postcode", more_paths)
     expect run_command("old new --max-paths 1") == CommandResult { exit_code: 1, stdout: shortened }
     expect run_command("old new --max-paths 0").exit_code == 2
   })
-}
-
-// Runs the tool on a description, and on a copy with `limits` replaced by `new_limits`.
-fn run_on_change(text: Str, limits: Str, new_limits: Str, options: Str = "") -> CommandResult {
-  write_file("old", text)
-  write_file("new", text.replace(limits, new_limits))
-  run_command("old new {options}")
 }
 
 fn one_broken(operation: Str, findings: Str) -> CommandResult {
@@ -49,19 +40,27 @@ fn one_broken(operation: Str, findings: Str) -> CommandResult {
   }
 }
 
-// The lines of a finding that has more paths than these.
-fn some_paths(paths: [Text], change: Str, consequence: Str) -> Text {
+const more_paths: Text = "... and more paths, through shared or recursive types"
+
+// The two sentences that a report has under a finding's paths.
+data Explanation { change: Text, consequence: Text }
+
+fn finding_text(paths: [Text], explanation: Explanation) -> Text {
   paths.map(path => "  {path}\n").join("")
-    + "  ... and more paths, through shared or recursive types\n"
-    + "    {change}\n    {consequence}\n"
+    + "    {explanation.change}\n    {explanation.consequence}\n"
 }
 
-fn longer_postcode(paths: [Text]) -> Text {
-  some_paths(
-    paths,
-    "The maximum length was 10, and is now 12.",
-    "Old clients may receive text longer than 10 characters, which they don't expect.",
-  )
+// A request's text could have 10 characters, and now can have `limit`.
+fn shortened_to(limit: Int) -> Explanation {
+  Explanation {
+    change: "The maximum length was 10, and is now {limit}.",
+    consequence: "Old clients may send text longer than {limit} characters, which the service will refuse.",
+  }
+}
+
+const lengthened_to_12 = Explanation {
+  change: "The maximum length was 10, and is now 12.",
+  consequence: "Old clients may receive text longer than 10 characters, which they don't expect.",
 }
 
 test "paths round a recursive type don't crowd out a deeper use of it" with scenarios {
@@ -70,13 +69,9 @@ test "paths round a recursive type don't crowd out a deeper use of it" with scen
     type P = { q: Q }
     operation save { request: { near: P, far: { a: { b: { c: P } } } }, response: {} }
     `
-  with_tool(() => {
-    finding = some_paths(
-      ["request.near.q.v", "request.far.a.b.c.q.v"],
-      "The maximum length was 10, and is now 8.",
-      "Old clients may send text longer than 8 characters, which the service will refuse.",
-    )
-    expect run_on_change(text, "..10", "..8") == one_broken("save", finding)
+  finding = finding_text(["request.near.q.v", "request.far.a.b.c.q.v", more_paths], shortened_to(8))
+  with_release(text, text.replace("..10", "..8"), () => {
+    expect run_command("old new") == one_broken("save", finding)
   })
 }
 
@@ -96,9 +91,9 @@ test "a low limit is filled with paths through choices and lists" with scenarios
     "response.buyer.profile.postcode", "response.status<shipped>.parcels[].to.profile.postcode",
   ]
   limit = each(1, 2)
-  with_tool(() => {
-    expect run_on_change(text, "..10", "..12", "--max-paths {limit}")
-      == one_broken("get_order", longer_postcode(paths[..limit]))
+  finding = finding_text(paths[..limit] + [more_paths], lengthened_to_12)
+  with_release(text, text.replace("..10", "..12"), () => {
+    expect run_command("old new --max-paths {limit}") == one_broken("get_order", finding)
   })
 }
 
@@ -116,15 +111,19 @@ test "every use is listed on both sides, when the limit has room for them" with 
     operation save_order { request: Order, response: Order }
     `
   uses: List<Text> = ["buyer", "gift.lines[].to", "return.boxes[].label.from"]
-  with_tool(() => {
-    requests = some_paths(
-      uses.map(path => "request.{path}.profile.postcode"),
-      "The minimum length was 1, and is now 2.",
-      "Old clients may send text shorter than 2 characters, which the service will refuse.",
-    )
-    responses = longer_postcode(uses.map(path => "response.{path}.profile.postcode"))
-    expect run_on_change(text, "1..10", "2..12", "--max-paths 4")
-      == one_broken("save_order", requests + responses)
+  requests = finding_text(
+    uses.map(path => "request.{path}.profile.postcode") + [more_paths],
+    Explanation {
+      change: "The minimum length was 1, and is now 2.",
+      consequence: "Old clients may send text shorter than 2 characters, which the service will refuse.",
+    },
+  )
+  responses = finding_text(
+    uses.map(path => "response.{path}.profile.postcode") + [more_paths],
+    lengthened_to_12,
+  )
+  with_release(text, text.replace("1..10", "2..12"), () => {
+    expect run_command("old new --max-paths 4") == one_broken("save_order", requests + responses)
   })
 }
 
@@ -146,20 +145,16 @@ test "a huge --max-paths lists the few paths that there are" with scenarios {
     ("Account", ["request"]),
     (`{ mine: Account, shared?: list of Account }`, ["request.mine", "request.shared[]"]),
   )
-  with_tool(() => {
-    finding = some_paths(
-      uses.map(path => "{path}.profile.bio"),
-      "The maximum length was 10, and is now 5.",
-      "Old clients may send text longer than 5 characters, which the service will refuse.",
-    )
-    expect run_on_change(linked_accounts(request, count), "..10", "..5", "--max-paths 1000000000")
-      == one_broken("save", finding)
+  text = linked_accounts(request, count)
+  finding = finding_text(uses.map(path => "{path}.profile.bio") + [more_paths], shortened_to(5))
+  with_release(text, text.replace("..10", "..5"), () => {
+    expect run_command("old new --max-paths 1000000000") == one_broken("save", finding)
   })
 }
 
 test "a description that can't be read is refused, in either position" with scenarios {
   arguments = each("bad new", "old bad")
-  with_tool(() => {
+  with_release(published, proposed, () => {
     expect run_command(arguments) == refusal("bad: no such file or folder")
     write_file("bad", "")
     expect run_command(arguments) == refusal("bad:1:1: there are no operations")
@@ -174,10 +169,9 @@ test "a description that can't be read is refused, in either position" with scen
 }
 
 test "a line separator after a comment doesn't hide a removed operation" with scenarios {
-  with_tool(() => {
-    kept = `operation a { request: {}, response: {} }`
-    write_file("old", kept + "\n# Next\u{2028}" + `operation b { request: {}, response: {} }`)
-    write_file("new", kept)
+  kept = `operation a { request: {}, response: {} }`
+  before = kept + "\n# Next\u{2028}" + `operation b { request: {}, response: {} }`
+  with_release(before, kept, () => {
     expect run_command("old new") == refusal("old:2:7: a line has to end with LF or CR LF")
   })
 }
@@ -190,9 +184,7 @@ test "a missing colon in a choice doesn't hide a break" with scenarios {
       response: choice \{ ok Order, missing }
     }
     """
-  with_tool(() => {
-    write_file("old", published_order)
-    write_file("new", published_order.replace("..10", "..12"))
+  with_release(published_order, published_order.replace("..10", "..12"), () => {
     expect run_command("old new") == refusal("old:4:25: expected a colon or a comma")
   })
 }
@@ -203,9 +195,7 @@ test "a missing colon is refused after a quoted name, in a type that isn't used"
     type Unused = choice \{ empty, "some orders": list of Order }
     operation get_order \{ request: \{}, response: Order }
     """
-  with_tool(() => {
-    write_file("old", orders)
-    write_file("new", orders.replace(": list", " list"))
+  with_release(orders, orders.replace(": list", " list"), () => {
     expect run_command("old new") == refusal("new:2:45: expected a colon or a comma")
   })
 }
@@ -222,9 +212,7 @@ test "commas are optional everywhere else" with scenarios {
       late }
     operation get_order \{ request: \{} response: Answer }
     """
-  with_tool(() => {
-    write_file("old", answers)
-    write_file("new", answers.replace("..10", "..12"))
+  with_release(answers, answers.replace("..10", "..12"), () => {
     expect run_command("old new") == CommandResult {
       exit_code: 1,
       stdout: """
@@ -292,14 +280,14 @@ test "any other `#` starts a comment, unless it's in quotes" with scenarios {
 }
 
 test "both files have to be named" with scenarios {
-  with_tool(() => {
+  with_release(published, proposed, () => {
     expect run_command("old").exit_code == 2
     expect run_command("--help").stdout.contains("PUBLISHED PROPOSED")
   })
 }
 
 test "a report that can't be written isn't taken for a pass" with scenarios {
-  with_tool(() => {
+  with_release(published, proposed, () => {
     process = start_command("new new")
     process.close_output()
     expect process.wait_for_exit(1m) == 2
@@ -331,7 +319,7 @@ test "damaged input is refused with no report, or judged by what it now says" (
 ) with scenarios {
   input = damaged_input(position, new_byte)
   intact = reading.read_plainly(proposed) else panic("the example is valid")
-  with_tool(() => {
+  with_release(published, proposed, () => {
     write_file("bad", input)
     answer = run_command(if is_published { "bad new" } else { "new bad" })
     if reading.read_plainly(input) is some(damaged) {
@@ -380,10 +368,6 @@ const shop_changes = """
   type Address.postcode (request): The maximum length was 10, and is now 8.
 
   """
-
-fn with_release(before: Str, after: Str, scene: fn()) {
-  scenarios.run(main, autostart: false, files: [("old", before), ("new", after)], scene)
-}
 
 test "--changes lists each change once, and keeps the exit code" with scenarios {
   with_release(old_shop, new_shop, () => {
@@ -648,7 +632,7 @@ test "a second --accept is refused, with no report" with scenarios {
 }
 
 test "the help doesn't offer a second --accept" with scenarios {
-  with_tool(() => {
+  with_release(published, proposed, () => {
     answer = run_command("--help")
     expect answer.exit_code == 0
     expect answer.stdout.lines()
@@ -677,7 +661,7 @@ test "on any command line, a file of accepted changes is read, or the run is ref
     })
   }
 
-  with_tool(() => {
+  with_release(published, proposed, () => {
     for file in AcceptedFile.all { write_file(file.name, "stale") }
     answer = run_command(words.join(" "))
     if named.size > 1 {
@@ -694,7 +678,7 @@ test "the release in README.md goes as it says" with scenarios {
   quantity =
     "# Breaks get_order\n" + "type Line.quantity (response): The maximum was 100, and is now 500.\n"
   count = "Accepted changes in 2 of 3 operations.\n"
-  with_tool(() => {
+  with_release(published, proposed, () => {
     expect run_command("old new --changes").stdout
       == "# Breaks place_order\n{shorter_postcode}\n{quantity}"
         + "# Breaks get_order\ntype Status (response): The case refunded was added.\n"
@@ -737,17 +721,6 @@ fn renamed_address(limit: Int) -> Text {
   old_address.replace("Address", "PostalAddress").replace("..10", "..{limit}")
 }
 
-fn postcode_finding(operation: Str, field: Str, limit: Int) -> Text {
-  """
-    operation {operation}
-      request.{field}.postcode
-        The maximum length was 10, and is now {limit}.
-        Old clients may send text longer than {limit} characters, which the service will refuse.
-
-
-    """
-}
-
 test "a short line still accepts its change after the type is renamed" with scenarios {
   with_release(old_address, renamed_address(8), () => {
     expect run_accepting(shorter_postcode) == CommandResult {
@@ -756,7 +729,7 @@ test "a short line still accepts its change after the type is renamed" with scen
 
     expect run_accepting("only in refund: {shorter_postcode}") == CommandResult {
       exit_code: 1,
-      stdout: postcode_finding("place_order", "to", 8)
+      stdout: "operation place_order\n{finding_text(["request.to.postcode"], shortened_to(8))}\n"
         + "Accepted changes in 1 of 3 operations.\nOther breaking changes in 1 of 3 operations.\n",
     }
   })
@@ -811,8 +784,8 @@ test "a short line doesn't accept another limit" with scenarios {
   with_release(old_address, renamed_address(6), () => {
     expect run_accepting("# Agreed with the warehouse\n{shorter_postcode}\n") == CommandResult {
       exit_code: 1,
-      stdout: postcode_finding("place_order", "to", 6)
-        + postcode_finding("refund", "from", 6)
+      stdout: "operation place_order\n{finding_text(["request.to.postcode"], shortened_to(6))}\n"
+        + "operation refund\n{finding_text(["request.from.postcode"], shortened_to(6))}\n"
         + "Breaking changes in 2 of 3 operations.\n",
       stderr: warnings([2]),
     }
