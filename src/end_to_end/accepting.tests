@@ -265,3 +265,46 @@ test "with --accept, any file that can't be read is refused, with no report" wit
       == refusal("new:1:10: the type `B` isn't declared")
   })
 }
+
+test "what's left on both sides keeps to the limit on paths, beside a removal" with scenarios {
+  before = `
+    type Tree = { size: integer(1..9), tag: text, left?: Tree, right?: Tree }
+    operation cancel { request: {}, response: {} }
+    operation put { request: Tree, response: Tree }
+    `
+  after = `
+    type Tree = { size: integer(2..99), tag: boolean, left?: Tree, right?: Tree }
+    operation put { request: Tree, response: Tree }
+    `
+  lines = """
+    type Tree.tag (request): This was text, and is now a boolean.
+    only in put: type Tree.tag (response): This was text, and is now a boolean.
+    """
+  with_release(before, after, () => {
+    write_file("accepted.txt", lines)
+    expect run_command("old new --accept=accepted.txt --max-paths 2") == CommandResult {
+      exit_code: 1,
+      stdout: """
+        operation cancel
+          The operation was removed.
+          Every call from an old client will fail.
+
+        operation put
+          request.size
+          request.left.size
+          ... and more paths, through shared or recursive types
+            The minimum was 1, and is now 2.
+            Old clients may send a number below 2, which the service will refuse.
+          response.size
+          response.left.size
+          ... and more paths, through shared or recursive types
+            The maximum was 9, and is now 99.
+            Old clients may receive a number above 9, which they don't expect.
+
+        Accepted changes in 1 of 2 operations.
+        Other breaking changes in 2 of 2 operations.
+
+        """,
+    }
+  })
+}

@@ -77,3 +77,53 @@ test "on any command line, a file of accepted changes is read, or the run is ref
     }
   })
 }
+
+test "the help is whole, and word for word" with scenarios {
+  with_release(published, proposed, () => {
+    expect run_command("--help") == CommandResult {
+      stdout: """
+        usage: breakcheck [options] PUBLISHED PROPOSED
+        Reports the changes in PROPOSED that would break clients written for PUBLISHED.
+        Exits with 0 if there are none, 1 if there are some, and 2 if it couldn't tell.
+          PUBLISHED      the description that clients rely on today
+          PROPOSED       the description of the next release
+          --max-paths N  list at most N paths to each change in a message (at least 1) (20 by default)
+          --changes      list each change once, in place of the report
+          --accept FILE  let the changes pass that FILE lists, in lines from --changes
+          -h, --help
+
+        """,
+    }
+  })
+}
+
+test "of two --max-paths, the last counts" with scenarios {
+  before = `
+    type Code = text(..10)
+    type Pair = { second: Code, first: Code }
+    operation put { request: { z: Code, right: Pair, left: Pair }, response: {} }
+    `
+  after = `
+    type Code = text(..8)
+    type Pair = { second: Code, first: Code }
+    operation put { request: { z: Code, right: Pair, left: Pair }, response: {} }
+    `
+  with_release(before, after, () => {
+    expect run_command("old new --max-paths 1 --max-paths 4") == CommandResult {
+      exit_code: 1,
+      stdout: """
+        operation put
+          request.z
+          request.left.first
+          request.left.second
+          request.right.first
+          ... and more paths, through shared or recursive types
+            The maximum length was 10, and is now 8.
+            Old clients may send text longer than 8 characters, which the service will refuse.
+
+        Breaking changes in 1 of 1 operation.
+
+        """,
+    }
+  })
+}

@@ -159,3 +159,15 @@ test "damaged input is refused with no report, or judged by what it now says" (
     }
   })
 }
+
+test "a type that always contains itself is refused" with scenarios {
+  before = """
+    type Order = \{ top: Part }
+    type Part = \{ parts: list of Part }
+    operation get \{ request: \{}, response: Order }
+    """
+  with_release(before, before.replace("list of", "list(1..) of"), () => {
+    expect run_command("old new")
+      == refusal("new:2:6: the type `Part` always contains itself, so no message can hold one")
+  })
+}

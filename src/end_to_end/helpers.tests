@@ -45,7 +45,8 @@ pub fn finding_text(paths: [Text], explanation: Explanation) -> Text {
 pub fn shortened_to(limit: Int) -> Explanation {
   Explanation {
     change: "The maximum length was 10, and is now {limit}.",
-    consequence: "Old clients may send text longer than {limit} characters, which the service will refuse.",
+    consequence: "Old clients may send text longer than {limit} characters, "
+      + "which the service will refuse.",
   }
 }
 

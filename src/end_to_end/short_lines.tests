@@ -119,3 +119,65 @@ test "a short line gets no warning beside its full line" with scenarios {
     }
   })
 }
+
+test "a short line that fits changes in two operations accepts neither" with scenarios {
+  before = `
+    type Id = text
+    operation a { request: {}, response: { id: Id } }
+    operation b { request: {}, response: { buyer: Id } }
+    `
+  after = `
+    type Key = integer
+    operation a { request: {}, response: { id: Key } }
+    operation b { request: {}, response: { buyer: integer } }
+    `
+  lines = """
+    type Id (response): This was text, and is now an integer.
+    """
+  with_release(before, after, () => {
+    expect run_accepting(lines, "old new --changes") == CommandResult {
+      exit_code: 1,
+      stderr: warnings([1]),
+      stdout: """
+        # Breaks b
+        type Id, now operation b.buyer (response): This was text, and is now an integer.
+        # Breaks a
+        type Id, now type Key (response): This was text, and is now an integer.
+
+        """,
+    }
+  })
+}
+
+test "a line that's needed in full isn't read as a short one after `only in`" with scenarios {
+  before = `
+    type Id = text
+    operation a { request: {}, response: { id: Id } }
+    operation b { request: {}, response: { buyer: Id } }
+    `
+  after = `
+    type Id = integer
+    operation a { request: {}, response: { id: Id } }
+    operation b { request: {}, response: { buyer: integer } }
+    `
+  lines = """
+    type Id (response): This was text, and is now an integer.
+    only in b: type Id (response): This was text, and is now an integer.
+    """
+  with_release(before, after, () => {
+    expect run_accepting(lines) == CommandResult {
+      exit_code: 1,
+      stderr: warnings([2]),
+      stdout: """
+        operation b
+          response.buyer
+            This was text, and is now an integer.
+            Old clients may receive an integer, which they don't expect.
+
+        Accepted changes in 1 of 2 operations.
+        Other breaking changes in 1 of 2 operations.
+
+        """,
+    }
+  })
+}
