@@ -83,7 +83,7 @@ fn random_span(edit rng: Rng, scale: Scale) -> Span {
 }
 
 fn Span.is_valid(self, scale: Scale) -> Bool {
-  if @low is some(low) and @is_under(low) { return false }
+  if @low is some(low) and @ends_below(low) { return false }
   [@low, @high].filter_map(limit => limit).all(limit => match scale {
     :length => 0 <= limit <= one * Int.max_value()
     :integer => limit % one == 0
@@ -214,8 +214,8 @@ fn written_limit(edit rng: Rng, amount: Amount, scale: Scale) -> Text {
 
 // ## Sending messages
 
-fn Span.is_over(self, amount: Amount) -> Bool { @low is some(low) and amount < low }
-fn Span.is_under(self, amount: Amount) -> Bool { @high is some(high) and amount > high }
+fn Span.starts_above(self, amount: Amount) -> Bool { @low is some(low) and amount < low }
+fn Span.ends_below(self, amount: Amount) -> Bool { @high is some(high) and amount > high }
 
 // If any amount in the span is too little, too much or not whole, then one of these is.
 fn Span.samples(self, scale: Scale) -> List<Amount> {
@@ -264,11 +264,11 @@ fn simplest(service: Service, form: Form, names_left: Int = type_count) -> Messa
 }
 
 // Returns messages that between them try everything the form allows, down to `depth` steps. They
-// start by following `route`, which is written as a Complaint's path is.
-fn samples(service: Service, form: Form, depth: Int, route: Str) -> List<Message> {
+// start by following `path`, which is written as a Complaint's path is.
+fn samples(service: Service, form: Form, depth: Int, path: Str) -> List<Message> {
   plain = simplest(service, form) else panic("the service is valid")
   if depth < 0 { return [plain] }
-  rest = route[min(1, route.size)..]
+  rest = path[min(1, path.size)..]
   match form {
     :bare | :boolean => [plain]
     :integer(span) => span.samples(:integer).map(amount => Message.number(amount))
@@ -281,21 +281,21 @@ fn samples(service: Service, form: Form, depth: Int, route: Str) -> List<Message
     }
     :record(members) => {
       :record(required) = plain else panic("a record's message is a record")
-      [plain] + on_route(members, route).flat_map(member => {
+      [plain] + on_path(members, path).flat_map(member => {
         others = required.filter(field => field.0 != member.name)
         samples(service, member.form, depth - 1, rest)
           .map(held => Message.record(others + [(member.name, held)]))
       })
     }
-    :choice(cases) => on_route(cases, route).flat_map(case => {
+    :choice(cases) => on_path(cases, path).flat_map(case => {
       samples(service, case.form, depth - 1, rest).map(held => Message.case(case.name, held))
     })
-    :named(id) => samples(service, service[id], depth, route)
+    :named(id) => samples(service, service[id], depth, path)
   }
 }
 
-fn on_route(members: [Member], route: Str) -> List<Member> {
-  members.filter(member => route.is_empty() or route.starts_with(member.name))
+fn on_path(members: [Member], path: Str) -> List<Member> {
+  members.filter(member => path.is_empty() or path.starts_with(member.name))
 }
 
 // ## Reading them
@@ -309,8 +309,8 @@ fn Reader.complain(edit self, path: Str, about: Str) {
 }
 
 fn Reader.check_span(edit self, path: Str, span: Span, amount: Amount) {
-  if span.is_over(amount) { @complain(path, "too little") }
-  if span.is_under(amount) { @complain(path, "too much") }
+  if span.starts_above(amount) { @complain(path, "too little") }
+  if span.ends_below(amount) { @complain(path, "too much") }
 }
 
 fn Reader.validate(edit self, path: Str, form: Form, message: Message) {
@@ -358,9 +358,9 @@ const max_steps = 4
 // One side of the operation that sends and receives the type `id`.
 data Exchange { side: Side, sender: Service, receiver: Service, id: Size }
 
-fn Exchange.complaints(self, depth: Int, route: Str = "") -> List<Complaint> {
+fn Exchange.complaints(self, depth: Int, path: Str = "") -> List<Complaint> {
   var reader = Reader { service: @receiver, side: @side }
-  for message in samples(@sender, :named(@id), depth, route) {
+  for message in samples(@sender, :named(@id), depth, path) {
     reader.validate("", :named(@id), message)
   }
 
@@ -488,13 +488,18 @@ test "a limit on paths hides no finding, and owns up to the paths that it leaves
   }
 }
 
-// Returns the lines that a finding should have in a report, with * for each line of explanation.
-fn outline(finding: Finding) -> List<Text> {
-  field: Text = match finding.problem {
+// What follows a path or a place, if the problem is with one field of the record there. The report
+// has its own way to work this out, which this checks.
+fn named_field(problem: Problem) -> Text {
+  match problem {
     :absent_field(name) | :optional_field(name) | :unknown_field(name) => ".{name}"
     else => ""
   }
+}
 
+// Returns the lines that a finding should have in a report, with * for each line of explanation.
+fn outline(finding: Finding) -> List<Text> {
+  field = named_field(finding.problem)
   var lines = finding.paths.map(path => {
     steps = path.map(step => match step {
       :field(name) => ".{name}"
@@ -586,11 +591,7 @@ fn Layout.place_after(self, place: Str, form: Form, path: [Step]) -> Text {
 
 // Works a finding's line out from its paths, which all have to give the same one.
 fn line_of(finding: Finding, id: Size, before: Layout, after: Layout) -> Text {
-  field: Text = match finding.problem {
-    :absent_field(name) | :optional_field(name) | :unknown_field(name) => ".{name}"
-    else => ""
-  }
-
+  field = named_field(finding.problem)
   places = Set.of(finding.paths.map(path => {
     was = before.place_after("operation op{id}", before.message(id), path) + field
     now = after.place_after("operation op{id}", after.message(id), path) + field
