@@ -2,6 +2,7 @@
 # However a deep chain of types is shared, the time that $PROGRAM takes has to keep in step with the
 # depth. Each run takes under a second, and would take minutes if that grew with the square.
 set -eu
+. "$(dirname "$0")/helpers.sh"
 ulimit -t 10
 
 depth=50000
@@ -9,7 +10,7 @@ depth=50000
 # Each type leads to the next, and also to the one that the awk expression $2 names, if there's one.
 # Only the last leads to the leaf, $1. The response starts at T0, and at the type $3 of a detour
 # that ends there.
-chain() {
+shared_chain() {
   awk -v leaf="$1" -v detour="$3" -v n="$depth" 'BEGIN {
     for (i = 0; i < n; i++) {
       other = '"$2"'
@@ -22,18 +23,12 @@ chain() {
   }'
 }
 
-failures=0
 for other in '-1' 'i + 1' 'i + 2' 'i' 'i - 1' '0' 'int(i / 2)' 'n - 1 - i'; do
   for detour in text D0; do
-    chain text "$other" "$detour" > old
-    chain boolean "$other" "$detour" > new
-    code=0
-    "$PROGRAM" old new > out 2>&1 || code=$?
-    if [ "$code" != 1 ] || [ "$(grep -c 'This was text, and is now a boolean' out)" != 1 ]; then
-      echo "with b leading to $other, and the detour $detour: exit code $code"
-      failures=$((failures + 1))
-    fi
+    echo "with b leading to $other, and the detour $detour"
+    shared_chain text "$other" "$detour" > old
+    shared_chain boolean "$other" "$detour" > new
+    expect_exit 1 old new
+    expect_lines 1 'This was text, and is now a boolean'
   done
 done
-
-[ "$failures" = 0 ]

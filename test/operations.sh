@@ -1,56 +1,28 @@
 #!/bin/sh
 # Runs the built program, $PROGRAM, on one edit in services with 10,000 operations.
 set -eu
+. "$(dirname "$0")/helpers.sh"
 
 # No run takes more than about ten seconds. Searching for 20 paths to every type takes a minute.
 ulimit -t 30
 
-# Compares the files old and new with some options, and leaves what's printed in the file out.
-expect_exit() {
-  expected_code=$1
-  shift
-  code=0
-  "$PROGRAM" old new "$@" > out || code=$?
-  if [ "$code" != "$expected_code" ]; then
-    echo "with the options '$*', expected exit code $expected_code, but got $code"
-    exit 1
-  fi
-}
-
-expect_lines() {
-  count=$(grep -c -- "$2" out || true)
-  [ "$count" = "$1" ] || { echo "expected $1 lines with '$2', but got $count"; exit 1; }
-}
-
 # 2,000 types that all lead to each other. Only the first changes.
-tangle() {
-  awk -v limit="$1" 'BEGIN {
-    for (i = 0; i < 2000; i++) {
-      printf "type T%d = { name: text(..%d)", i, i == 0 ? limit : 10
-      for (j = 1; j <= 5; j++) printf ", link%d?: T%d", j, (i * 5 + j) % 2000
-      print " }"
-    }
-    for (i = 0; i < 10000; i++)
-      printf "operation op%d { request: T%d, response: T%d }\n", i, i % 2000, i % 2000
-  }'
-}
-
-tangle 10 > old
-tangle 5 > new
-expect_exit 1
+tangle 10 types=2000 links=5 operations=10000 edit_every=2000 > old
+tangle 5 types=2000 links=5 operations=10000 edit_every=2000 > new
+expect_exit 1 old new
 expect_lines 200000 '^  request.*\.name$'
 expect_lines 10000 'and more paths'
 echo 'type T0.name (request): The maximum length was 10, and is now 5.' > one
-expect_exit 0 --accept one
+expect_exit 0 old new --accept one
 expect_lines 1 '^Accepted changes in 10,000 of 10,000 operations'
 sed 's/^/only in op0: /' one > first
-expect_exit 1 --accept first
+expect_exit 1 old new --accept first
 expect_lines 199980 '^  request.*\.name$'
 
 # However the types are linked, an operation may only cost a pass over them, and the paths that it
 # lists. Link j of type i leads to the type that the awk expression $2 names, if there's one. The
 # last type changes, and no two operations have the same request.
-linked() {
+laid_out() {
   awk -v limit="$1" -v n=2000 'BEGIN {
     srand(1)
     for (i = 0; i < n; i++) {
@@ -72,9 +44,9 @@ in_layers='int(i / 100 + 1) * 100 + int(rand() * 100)'
 as_a_tree='j == 1 ? int((i - 1) / 4) : i * 4 + j - 1'
 for layout in "$at_random" "$with_itself" "$in_layers" "$as_a_tree"; do
   echo "with links to $layout"
-  linked 10 "$layout" > old
-  linked 5 "$layout" > new
-  expect_exit 1
+  laid_out 10 "$layout" > old
+  laid_out 5 "$layout" > new
+  expect_exit 1 old new
   expect_lines 200000 '^  request.*\.name$'
   expect_lines 10000 '^  request\.b\.name$'
 done

@@ -1,27 +1,16 @@
 #!/bin/sh
-# Tests the output and exit codes of the built program, $PROGRAM. It runs in an empty folder.
+# Tests the output and exit codes of the built program, $PROGRAM.
 set -eu
-
-# Runs a command, saves what it prints in the files out and err, and checks its exit code.
-expect_exit() {
-  expected_code=$1
-  shift
-  code=0
-  "$@" > out 2> err || code=$?
-  if [ "$code" != "$expected_code" ]; then
-    echo "$*: expected exit code $expected_code, but got $code: $(cat err)"
-    exit 1
-  fi
-}
+. "$(dirname "$0")/helpers.sh"
 
 expect_text() {
   grep -qF -- "$2" "$1" || { echo "expected '$2' in $1, but got: $(cat "$1")"; exit 1; }
 }
 
-echo 'operation count { request: integer(1..9), response: integer(1..9) }' > wide
-echo 'operation count { request: integer(1..5), response: integer(1..5) }' > narrow
+echo 'operation count { request: integer(1..9), response: integer(1..9) }' > loose
+echo 'operation count { request: integer(1..5), response: integer(1..5) }' > tight
 
-expect_exit 0 "$PROGRAM" wide wide
+expect_exit 0 loose loose
 expect_text out 'No breaking changes in 1 operation.'
 
 cat > expected <<END
@@ -32,15 +21,15 @@ operation count
 
 Breaking changes in 1 of 1 operation.
 END
-expect_exit 1 "$PROGRAM" wide narrow
+expect_exit 1 loose tight
 diff expected out
 
 # The published description often comes from version control, through a pipe.
-cat wide | expect_exit 1 "$PROGRAM" /dev/stdin narrow
+cat loose | expect_exit 1 /dev/stdin tight
 diff expected out
 
-expect_exit 2 "$PROGRAM" wide missing
+expect_exit 2 loose missing
 expect_text err 'no such file or folder'
 
-expect_exit 0 "$PROGRAM" --help
+expect_exit 0 --help
 expect_text out usage
