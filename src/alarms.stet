@@ -3,7 +3,7 @@
 // none says. This is only for claims.
 part alarms_proofs
 
-import ./comparison { Comparison, Route }
+import ./comparison { Comparison, MessagePath }
 import ./description { Shape }
 import ./findings { Finding }
 import ./fraction { Fraction }
@@ -19,12 +19,12 @@ pub spec fn is_real(finding: Finding, messages: Comparison, root: Pair) -> Bool 
 // Whether each way in which any message can go wrong has a finding, which lists the path or says
 // that there are more.
 pub spec fn miss_nothing(found: [Finding], messages: Comparison, root: Pair) -> Bool {
-  every route: Route {
+  every path: MessagePath {
     every problem: Problem {
-      if can_go_wrong(messages, root, route.steps, problem) and matters(problem, messages) {
+      if can_go_wrong(messages, root, path.steps, problem) and matters(problem, messages) {
         any finding in found {
           is_alike(finding.problem, problem)
-            and finding.covers(messages, root, route, finding.problem)
+            and finding.covers(messages, root, path, finding.problem)
         }
       }
     }
@@ -156,17 +156,17 @@ pub proof fn complete_findings_miss_nothing(found: [Finding], messages: Comparis
   require findings.are_complete(found, messages, root)
   claim miss_nothing(found, messages, root)
 
-  prove every route: Route {
+  prove every path: MessagePath {
     every problem: Problem {
       every value: Value {
-        if is_example(value, messages, root, route.steps, problem) and matters(problem, messages) {
+        if is_example(value, messages, root, path.steps, problem) and matters(problem, messages) {
           any actual: Problem {
-            is_alike(actual, problem) and messages.leads_to(root, route, actual)
+            is_alike(actual, problem) and messages.leads_to(root, path, actual)
           }
         }
       }
     }
   } by {
-    fault_has_problem(value, messages, root, route.steps, problem)
+    fault_has_problem(value, messages, root, path.steps, problem)
   }
 }

@@ -68,26 +68,26 @@ pub spec fn Comparison.follow(self, pair: Pair, path: [Step]) -> Pair? {
 }
 
 // A path of any length, for an `every` or an `any` to range over.
-pub spec data Route { steps: List<Step> }
+pub spec data MessagePath { steps: List<Step> }
 
-pub spec fn Comparison.leads_to(self, pair: Pair, route: Route, problem: Problem) -> Bool {
-  @follow(pair, route.steps) is some(end) and @has_problem(end, problem)
+pub spec fn Comparison.leads_to(self, pair: Pair, path: MessagePath, problem: Problem) -> Bool {
+  @follow(pair, path.steps) is some(end) and @has_problem(end, problem)
 }
 
 pub spec fn Comparison.is_broken(self, pair: Pair) -> Bool {
-  any route: Route {
-    any problem: Problem { @leads_to(pair, route, problem) }
+  any path: MessagePath {
+    any problem: Problem { @leads_to(pair, path, problem) }
   }
 }
 
 // Whether `pairs` has each broken pair that's at or below `root`.
 pub spec fn Comparison.is_covered(self, root: Pair, pairs: Set<Pair>) -> Bool {
-  every route: Route {
-    if @follow(root, route.steps) is some(pair) and @is_broken(pair) { pairs.has(pair) }
+  every path: MessagePath {
+    if @follow(root, path.steps) is some(pair) and @is_broken(pair) { pairs.has(pair) }
   }
 }
 
-// Whether the reader can read every value that the sender may send at this place.
+// Whether the reader can read every value that the sender may send at this point.
 pub spec fn Comparison.is_safe(self, pair: Pair) -> Bool {
   every value: Value {
     if fits(value, @sender, pair.sent, :refused) {

@@ -146,12 +146,12 @@ pub proof fn broken_part_breaks(messages: Comparison, outer: Pair, step: Step, i
   require messages.inside(outer, step) == inner, messages.is_broken(inner)
   claim messages.is_broken(outer)
 
-  prove every route: Route {
+  prove every path: MessagePath {
     every problem: Problem {
-      if messages.leads_to(inner, route, problem) { messages.is_broken(outer) }
+      if messages.leads_to(inner, path, problem) { messages.is_broken(outer) }
     }
   } by {
-    prove messages.leads_to(outer, Route { steps: [step] + route.steps }, problem)
+    prove messages.leads_to(outer, MessagePath { steps: [step] + path.steps }, problem)
   }
 }
 
@@ -239,13 +239,13 @@ proof fn broken_are_covered(messages: Comparison, pairs: Set<Pair>, broken: Set<
   require messages.holds_parts(pairs), messages.is_closed(pairs, broken), pairs.has(root)
   claim messages.is_covered(root, broken)
 
-  prove every route: Route {
-    if messages.follow(root, route.steps) is some(pair) and not broken.has(pair) {
+  prove every path: MessagePath {
+    if messages.follow(root, path.steps) is some(pair) and not broken.has(pair) {
       not messages.is_broken(pair)
     }
   } by {
-    paths_stay_within(messages, pairs, broken, root, route.steps)
-    if messages.follow(root, route.steps) is some(end) {
+    paths_stay_within(messages, pairs, broken, root, path.steps)
+    if messages.follow(root, path.steps) is some(end) {
       unmarked_is_unbroken(messages, pairs, broken, end)
     }
   }
@@ -261,11 +261,11 @@ proof fn unmarked_is_unbroken(
   require pairs.has(pair), not broken.has(pair)
   claim not messages.is_broken(pair)
 
-  prove every route: Route {
-    every problem: Problem { not messages.leads_to(pair, route, problem) }
+  prove every path: MessagePath {
+    every problem: Problem { not messages.leads_to(pair, path, problem) }
   } by {
-    paths_stay_within(messages, pairs, broken, pair, route.steps)
-    if messages.follow(pair, route.steps) is some(end) {
+    paths_stay_within(messages, pairs, broken, pair, path.steps)
+    if messages.follow(pair, path.steps) is some(end) {
       agreeing_has_no_problem(messages, end, problem)
     }
   }

@@ -1,4 +1,4 @@
-// Finds the routes to one place that routes.stet gave up on, though not always the shortest first.
+// Finds the routes to one node that routes.stet gave up on, though not always the shortest first.
 //
 // Any other route follows a known one for a while, and then turns off. So each route is walked
 // backward, looking for a turn from which the goal can be reached without the links before it. That
@@ -8,13 +8,13 @@ part of findings
 // A route to the goal. It stands for all those that begin with its first `fixed` links.
 type Branch { route: List<LinkId>, fixed: Size }
 
-// The ways to a goal that use no closed link. `onward` has the first link of one for each place.
-type Approach { goal: PlaceId, onward: List<LinkId?>, is_closed: List<Bool> }
+// The ways to a goal that use no closed link. `onward` has the first link of one for each node.
+type Approach { goal: NodeId, onward: List<LinkId?>, is_closed: List<Bool> }
 
-fn entrances_of(place_count: Size, links: [Link]) -> List<List<LinkId>> {
-  claim are_entrances_of(place_count, links, result)
+fn entrances_of(node_count: Size, links: [Link]) -> List<List<LinkId>> {
+  claim are_entrances_of(node_count, links, result)
 
-  var entrances = List.filled(place_count, List<LinkId>())
+  var entrances = List.filled(node_count, List<LinkId>())
   for id, link in links { entrances[link.to].push(id) }
   entrances
 }
@@ -23,8 +23,8 @@ fn entrances_of(place_count: Size, links: [Link]) -> List<List<LinkId>> {
 // other that follows no link twice. They're returned shortest first, and then by their links.
 fn Breakage.with_detours(
   self,
-  start: PlaceId,
-  goal: PlaceId,
+  start: NodeId,
+  goal: NodeId,
   known: [List<LinkId>],
   max_paths: MaxPaths,
 ) -> List<List<LinkId>> {
@@ -54,8 +54,8 @@ fn Breakage.with_detours(
 // `found`. It stops when that's full.
 fn Breakage.forks(
   self,
-  start: PlaceId,
-  goal: PlaceId,
+  start: NodeId,
+  goal: NodeId,
   branch: Branch,
   edit found: Set<List<LinkId>>,
   max_paths: MaxPaths,
@@ -78,7 +78,7 @@ fn Breakage.forks(
     }
 
     from = if at == 0 { start } else { @links[route[at - 1]].to }
-    turns = @places[from].links.filter(turn => turn != route.get(at) and @can_take(turn, approach))
+    turns = @nodes[from].links.filter(turn => turn != route.get(at) and @can_take(turn, approach))
     for done, turn in turns {
       invariant @are_found(start, forks, goal, found)
       invariant at == route.size or @has_trails(start, goal, route[..at + 1], [route], forks)
@@ -98,13 +98,13 @@ fn Breakage.forks(
   forks
 }
 
-fn Breakage.approach(self, goal: PlaceId, closed: [LinkId]) -> Approach {
+fn Breakage.approach(self, goal: NodeId, closed: [LinkId]) -> Approach {
   claim @is_true_approach(result, goal) and @is_widest(result, [])
   claim result.closes_only(closed, closed.size)
 
   var approach = Approach {
     goal,
-    onward: List.filled(@places.size, none),
+    onward: List.filled(@nodes.size, none),
     is_closed: List.filled(@links.size, false),
   }
 
@@ -113,7 +113,7 @@ fn Breakage.approach(self, goal: PlaceId, closed: [LinkId]) -> Approach {
   approach
 }
 
-// Adds the places that can reach the goal by one of `links`, and those above them in turn.
+// Adds the nodes that can reach the goal by one of `links`, and those above them in turn.
 fn Breakage.widen(self, edit approach: Approach, links: [LinkId]) {
   proved require @is_true_approach(approach, approach.goal)
   proved require @is_widest(approach, links)
@@ -135,25 +135,23 @@ fn Breakage.widen(self, edit approach: Approach, links: [LinkId]) {
   }
 }
 
-fn Approach.reaches_goal(self, place: PlaceId) -> Bool {
-  place == @goal or @onward[place] is not none
-}
+fn Approach.reaches_goal(self, node: NodeId) -> Bool { node == @goal or @onward[node] is not none }
 
 fn Breakage.can_take(self, link: LinkId, approach: Approach) -> Bool {
   not approach.is_closed[link] and approach.reaches_goal(@links[link].to)
 }
 
-fn Breakage.way_from(self, start: PlaceId, approach: Approach) -> List<LinkId> {
+fn Breakage.way_from(self, start: NodeId, approach: Approach) -> List<LinkId> {
   proved require @is_true_approach(approach, approach.goal), approach.arrives(start)
   claim @is_route(start, result, approach.goal)
-  claim every at in 0..result.size { @place_at(start, result, at) != approach.goal }
+  claim every at in 0..result.size { @node_at(start, result, at) != approach.goal }
 
-  var route = List<LinkId>(), place = start
-  while approach.onward[place] is some(link) {
-    invariant @is_route(start, route, place) and approach.arrives(place)
+  var route = List<LinkId>(), node = start
+  while approach.onward[node] is some(link) {
+    invariant @is_route(start, route, node) and approach.arrives(node)
 
     route.push(link)
-    place = @links[link].to
+    node = @links[link].to
   }
 
   route

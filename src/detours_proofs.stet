@@ -1,11 +1,11 @@
-// Why the search for one place misses no trail, which is a route that follows no link twice. Each
+// Why the search for one node misses no trail, which is a route that follows no link twice. Each
 // trail has either been found, or belongs to a branch that's still waiting.
 part of findings
 
 // A route of any length, for an `every` to range over.
-spec data Walk { links: List<LinkId> }
+spec data Route { links: List<LinkId> }
 
-spec fn Breakage.is_trail(self, start: PlaceId, route: [LinkId], goal: PlaceId) -> Bool {
+spec fn Breakage.is_trail(self, start: NodeId, route: [LinkId], goal: NodeId) -> Bool {
   @is_route(start, route, goal) and every later in 0..route.size {
     every earlier in 0..later { route[earlier] != route[later] }
   }
@@ -26,28 +26,28 @@ spec fn is_in_branches(route: [LinkId], branches: [Branch]) -> Bool {
 // Whether each trail that begins with `prefix` is one of `routes`, or belongs to one of `branches`.
 spec fn Breakage.has_trails(
   self,
-  start: PlaceId,
-  goal: PlaceId,
+  start: NodeId,
+  goal: NodeId,
   prefix: [LinkId],
   routes: [List<LinkId>],
   branches: [Branch],
 ) -> Bool {
-  every walk: Walk {
-    if @is_trail(start, walk.links, goal) and begins_with(walk.links, prefix, prefix.size) {
-      is_among(walk.links, routes) or is_in_branches(walk.links, branches)
+  every route: Route {
+    if @is_trail(start, route.links, goal) and begins_with(route.links, prefix, prefix.size) {
+      is_among(route.links, routes) or is_in_branches(route.links, branches)
     }
   }
 }
 
-spec fn Breakage.are_routes(self, start: PlaceId, routes: [List<LinkId>], goal: PlaceId) -> Bool {
+spec fn Breakage.are_routes(self, start: NodeId, routes: [List<LinkId>], goal: NodeId) -> Bool {
   every route in routes { @is_route(start, route, goal) }
 }
 
 spec fn Breakage.are_found(
   self,
-  start: PlaceId,
+  start: NodeId,
   branches: [Branch],
-  goal: PlaceId,
+  goal: NodeId,
   found: Set<List<LinkId>>,
 ) -> Bool {
   (every route in found { @is_route(start, route, goal) }) and every branch in branches {
@@ -56,21 +56,15 @@ spec fn Breakage.are_found(
 }
 
 // After its fixed links, a branch stops as soon as it reaches the goal.
-spec fn Breakage.is_branch(
-  self,
-  start: PlaceId,
-  route: [LinkId],
-  fixed: Int,
-  goal: PlaceId,
-) -> Bool {
+spec fn Breakage.is_branch(self, start: NodeId, route: [LinkId], fixed: Int, goal: NodeId) -> Bool {
   @is_route(start, route, goal)
     and 0 <= fixed <= route.size
-    and every at in fixed..route.size { @place_at(start, route, at) != goal }
+    and every at in fixed..route.size { @node_at(start, route, at) != goal }
 }
 
-spec fn Breakage.is_true_approach(self, approach: Approach, goal: PlaceId) -> Bool {
+spec fn Breakage.is_true_approach(self, approach: Approach, goal: NodeId) -> Bool {
   approach.goal == goal
-    and approach.onward.size == @places.size
+    and approach.onward.size == @nodes.size
     and approach.is_closed.size == @links.size
     and every from, onward in approach.onward {
       if onward is some(link) {
@@ -79,11 +73,11 @@ spec fn Breakage.is_true_approach(self, approach: Approach, goal: PlaceId) -> Bo
     }
 }
 
-spec fn Approach.arrives(self, place: PlaceId) -> Bool {
-  place == @goal or (place < @onward.size and @onward[place] is not none)
+spec fn Approach.arrives(self, node: NodeId) -> Bool {
+  node == @goal or (node < @onward.size and @onward[node] is not none)
 }
 
-// Whether each open link that would add a place to the approach is one of `waiting`.
+// Whether each open link that would add a node to the approach is one of `waiting`.
 spec fn Breakage.is_widest(self, approach: Approach, waiting: [LinkId]) -> Bool {
   approach.is_closed.size == @links.size and every id, link in @links {
     if not approach.is_closed[id] and approach.arrives(link.to) {
@@ -100,18 +94,18 @@ spec fn Approach.closes_only(self, route: [LinkId], count: Int) -> Bool {
   }
 }
 
-// The rest of a trail is open, so the approach has each place on it.
+// The rest of a trail is open, so the approach has each node on it.
 proof fn trail_arrives(
   breakage: Breakage,
   approach: Approach,
-  start: PlaceId,
+  start: NodeId,
   trail: [LinkId],
   closed: Int,
   at: Int,
 ) {
   require breakage.is_trail(start, trail, approach.goal), breakage.is_widest(approach, [])
   require approach.closes_only(trail, closed), 0 <= closed <= at <= trail.size
-  claim approach.arrives(breakage.place_at(start, trail, at))
+  claim approach.arrives(breakage.node_at(start, trail, at))
   decreases trail.size - at
 
   if at < trail.size {
@@ -121,18 +115,18 @@ proof fn trail_arrives(
 
 proof fn fork_is_branch(
   breakage: Breakage,
-  start: PlaceId,
+  start: NodeId,
   route: [LinkId],
   at: Int,
   turn: LinkId,
   way: [LinkId],
-  goal: PlaceId,
+  goal: NodeId,
 ) {
   require breakage.is_route(start, route, goal), 0 <= at <= route.size
-  require breakage.leaves(breakage.place_at(start, route, at), turn)
+  require breakage.leaves(breakage.node_at(start, route, at), turn)
   require breakage.is_route(breakage.links[turn].to, way, goal)
   require every count in 0..way.size {
-    breakage.place_at(breakage.links[turn].to, way, count) != goal
+    breakage.node_at(breakage.links[turn].to, way, count) != goal
   }
 
   claim breakage.is_branch(start, route[..at] + [turn] + way, at + 1, goal)
@@ -141,7 +135,7 @@ proof fn fork_is_branch(
 // A trail that follows a branch for `at` links ends with it, stays on it, or takes one of `turns`.
 proof fn turns_have_trails(
   breakage: Breakage,
-  start: PlaceId,
+  start: NodeId,
   branch: Branch,
   at: Int,
   approach: Approach,
@@ -152,7 +146,7 @@ proof fn turns_have_trails(
     branch.fixed <= at <= branch.route.size
   require breakage.is_widest(approach, []), approach.closes_only(branch.route, at)
   require every turn, link in breakage.links {
-    if link.from == breakage.place_at(start, branch.route, at) and turn != branch.route.get(at) {
+    if link.from == breakage.node_at(start, branch.route, at) and turn != branch.route.get(at) {
       approach.is_closed[turn] or not approach.arrives(link.to) or turns.has(turn)
     }
   }
@@ -162,30 +156,30 @@ proof fn turns_have_trails(
     or breakage.has_trails(start, approach.goal, branch.route[..at + 1], [branch.route], forks)
   claim breakage.has_trails(start, approach.goal, branch.route[..at], [branch.route], forks)
 
-  prove every walk: Walk {
-    if breakage.is_trail(start, walk.links, approach.goal)
-        and begins_with(walk.links, branch.route, at) {
-      walk.links == branch.route or is_in_branches(walk.links, forks)
+  prove every route: Route {
+    if breakage.is_trail(start, route.links, approach.goal)
+        and begins_with(route.links, branch.route, at) {
+      route.links == branch.route or is_in_branches(route.links, forks)
     }
   } by {
-    if at < walk.links.size {
-      trail_arrives(breakage, approach, start, walk.links, at, at + 1)
+    if at < route.links.size {
+      trail_arrives(breakage, approach, start, route.links, at, at + 1)
     }
   }
 }
 
-// The places on a route were all visited before its end was.
+// The nodes on a route were all visited before its end was.
 proof fn first_route_is_direct(
   breakage: Breakage,
   search: Search,
-  start: PlaceId,
+  start: NodeId,
   at: Size,
-  goal: PlaceId,
+  goal: NodeId,
 ) {
   require breakage.is_true_search(search, start), at < search.visits.size
-  require every earlier in 0..at { search.visits[earlier].place != goal }
+  require every earlier in 0..at { search.visits[earlier].node != goal }
   claim every count in 0..search.route(at).size {
-    breakage.place_at(start, search.route(at), count) != goal
+    breakage.node_at(start, search.route(at), count) != goal
   }
 
   decreases at

@@ -6,7 +6,7 @@
 // The limit never hides a problem, and a finding says if it has more paths.
 part detours, detours_proofs, findings_proofs, fullness_proofs, routes, routes_proofs
 
-import ./comparison { Comparison, Route }
+import ./comparison { Comparison, MessagePath }
 import ./judge { Pair, Problem, Side, Step }
 
 pub type MaxPaths = Int where it >= 1
@@ -20,32 +20,32 @@ pub data Finding {
   has_more_paths: Bool,
 }
 
-// Whether the finding has paths, and they all lead from `root` to `place`, which has its problem.
-pub spec fn Finding.is_about(self, messages: Comparison, root: Pair, place: Pair) -> Bool {
+// Whether the finding has paths, and they all lead from `root` to `pair`, which has its problem.
+pub spec fn Finding.is_about(self, messages: Comparison, root: Pair, pair: Pair) -> Bool {
   @side == messages.side
-    and @pair == place
-    and messages.has_problem(place, @problem)
+    and @pair == pair
+    and messages.has_problem(pair, @problem)
     and @paths.size > 0
-    and every path in @paths { messages.follow(root, path) == place }
+    and every path in @paths { messages.follow(root, path) == pair }
 }
 
 pub spec fn Finding.is_true(self, messages: Comparison, root: Pair) -> Bool {
-  any place: Pair { @is_about(messages, root, place) }
+  any pair: Pair { @is_about(messages, root, pair) }
 }
 
-// Whether this is the finding for a problem at the end of `route`. It has to list that path, or say
+// Whether this is the finding for a problem at the end of `path`. It has to list that path, or say
 // that there are more.
 pub spec fn Finding.covers(
   self,
   messages: Comparison,
   root: Pair,
-  route: Route,
+  path: MessagePath,
   problem: Problem,
 ) -> Bool {
   @problem == problem
-    and messages.follow(root, route.steps) is some(place)
-    and @is_about(messages, root, place)
-    and (@has_more_paths or any path in @paths { path == route.steps })
+    and messages.follow(root, path.steps) is some(pair)
+    and @is_about(messages, root, pair)
+    and (@has_more_paths or any listed in @paths { listed == path.steps })
 }
 
 // A field here is any step from one pair, so a case or a list's item counts too.
@@ -62,20 +62,20 @@ pub spec fn passes_no_field_twice(messages: Comparison, root: Pair, path: [Step]
 // twice.
 pub spec fn Finding.is_full(self, messages: Comparison, root: Pair, max_paths: Int) -> Bool {
   @paths.size >= max_paths
-    or (@paths.size > 0 and every route: Route {
-      if messages.follow(root, route.steps) == messages.follow(root, @paths[0])
-          and passes_no_field_twice(messages, root, route.steps) {
-        any path in @paths { path == route.steps }
+    or (@paths.size > 0 and every path: MessagePath {
+      if messages.follow(root, path.steps) == messages.follow(root, @paths[0])
+          and passes_no_field_twice(messages, root, path.steps) {
+        any listed in @paths { listed == path.steps }
       }
     })
 }
 
 // Whether no problem in the message is left out, at any depth.
 pub spec fn are_complete(found: [Finding], messages: Comparison, root: Pair) -> Bool {
-  every route: Route {
+  every path: MessagePath {
     every problem: Problem {
-      if messages.leads_to(root, route, problem) {
-        any finding in found { finding.covers(messages, root, route, problem) }
+      if messages.leads_to(root, path, problem) {
+        any finding in found { finding.covers(messages, root, path, problem) }
       }
     }
   }
@@ -85,7 +85,7 @@ pub spec fn is_same_change(first: Finding, second: Finding) -> Bool {
   first.side == second.side and first.pair == second.pair and first.problem == second.problem
 }
 
-// Whether the finding has just the paths that a search for its place gives. Those can't depend on
+// Whether the finding has just the paths that a search for its pair gives. Those can't depend on
 // which other findings were asked for.
 pub spec fn Breakage.gives(self, root: Pair, max_paths: MaxPaths, finding: Finding) -> Bool {
   start = @broken.position(root) else return false
@@ -95,49 +95,51 @@ pub spec fn Breakage.gives(self, root: Pair, max_paths: MaxPaths, finding: Findi
     and finding == @finding(id, finding.problem, @routes_to(search, start, id, max_paths))
 }
 
-// One side's broken pairs, and the steps between them. `places` is in the order of `broken`.
+// One side's broken pairs, and the steps between them. `nodes` is in the order of `broken`.
 pub type Breakage {
   pub readonly comparison: Comparison,
   pub readonly broken: Set<Pair>,
-  places: List<Place>,
+  nodes: List<Node>,
   links: List<Link>,
-  entrances: List<List<LinkId>>,  // The links that lead to each place.
+  entrances: List<List<LinkId>>,  // The links that lead to each node.
   patience: Int,                  // How many links may be tried in vain, before taking detours.
 }
-  claim @places.size == @broken.size and are_places_of(@comparison, @broken, @links, @places)
-  claim are_exits_of(@places, @links) and are_entrances_of(@places.size, @links, @entrances)
+  claim @nodes.size == @broken.size and are_nodes_of(@comparison, @broken, @links, @nodes)
+  claim are_exits_of(@nodes, @links) and are_entrances_of(@nodes.size, @links, @entrances)
 
-// A position in `places` or `links`.
-type PlaceId = Size
+// A position in `nodes` or `links`.
+type NodeId = Size
 type LinkId = Size
 
-type Place { problems: List<Problem>, links: List<LinkId> }
-type Link { from: PlaceId, step: Step, to: PlaceId }
+// A node is a broken pair, and a link is a step from one to another. A route is a list of links. It
+// becomes a path, which is a list of steps, when it's put in a finding.
+type Node { problems: List<Problem>, links: List<LinkId> }
+type Link { from: NodeId, step: Step, to: NodeId }
 
 pub fn Breakage.new(comparison: Comparison, take broken: Set<Pair>) -> Breakage {
   claim identical(result.comparison, comparison) and identical(result.broken, old broken)
 
-  var places = List<Place>(), links = List<Link>()
+  var nodes = List<Node>(), links = List<Link>()
   for at, pair in broken.keys() {
-    invariant places.size == at and are_places_of(comparison, broken, links, places)
-    invariant are_exits_of(places, links)
+    invariant nodes.size == at and are_nodes_of(comparison, broken, links, nodes)
+    invariant are_exits_of(nodes, links)
 
     ids = add_links(comparison, broken, at, pair, edit links)
-    places.push(Place { problems: comparison.problems(pair), links: ids })
+    nodes.push(Node { problems: comparison.problems(pair), links: ids })
   }
 
-  entrances = entrances_of(places.size, links)
+  entrances = entrances_of(nodes.size, links)
 
   // A detour takes a pass over all the links, which is quick beside trying them in routes.
   patience = 1000 + links.size / 8
-  Breakage { comparison, broken, places, links, entrances, patience }
+  Breakage { comparison, broken, nodes, links, entrances, patience }
 }
 
-// Adds a link to each broken part of `pair`, whose place is `from`, and returns their ids.
+// Adds a link to each broken part of `pair`, whose node is `from`, and returns their ids.
 fn add_links(
   comparison: Comparison,
   broken: Set<Pair>,
-  from: PlaceId,
+  from: NodeId,
   pair: Pair,
   edit links: List<Link>,
 ) -> List<LinkId> {
@@ -181,7 +183,7 @@ pub fn Breakage.findings(self, root: Pair, max_paths: MaxPaths) -> List<Finding>
     invariant if @comparison.is_covered(root, @broken) {
       every done, _ in search.visits_to {
         _rest.has(done)
-          or (done < @places.size and every problem in @places[done].problems {
+          or (done < @nodes.size and every problem in @nodes[done].problems {
             @is_reported(root, done, problem, findings)
           })
       }
@@ -189,9 +191,9 @@ pub fn Breakage.findings(self, root: Pair, max_paths: MaxPaths) -> List<Finding>
 
     invariant every finding in findings { @gives(root, max_paths, finding) }
 
-    if @places[id].problems.is_empty() { continue }
+    if @nodes[id].problems.is_empty() { continue }
     routes = @routes_to(search, start, id, max_paths)
-    added = @places[id].problems.map(problem => @finding(id, problem, routes))
+    added = @nodes[id].problems.map(problem => @finding(id, problem, routes))
 
     prove every route in routes.listed {
       @comparison.follow(root, @steps(route)) == @broken.keys()[id]
@@ -215,14 +217,14 @@ pub fn Breakage.findings(self, root: Pair, max_paths: MaxPaths) -> List<Finding>
   }
 
   prove if @comparison.is_covered(root, @broken) { are_complete(findings, @comparison, root) } by {
-    prove every route: Route {
+    prove every path: MessagePath {
       every problem: Problem {
-        if @comparison.leads_to(root, route, problem) {
-          any finding in findings { finding.covers(@comparison, root, route, problem) }
+        if @comparison.leads_to(root, path, problem) {
+          any finding in findings { finding.covers(@comparison, root, path, problem) }
         }
       }
     } by {
-      problem_is_reported(self, search, start, root, findings, route, problem)
+      problem_is_reported(self, search, start, root, findings, path, problem)
     }
   }
 
@@ -243,7 +245,7 @@ pub fn Breakage.relisted(self, root: Pair, found: [Finding], max_paths: MaxPaths
   if not found.any(finding => finding.side == @comparison.side) { return [] }
   start = @broken.position(root) else panic("a message with findings is broken")
   search = @search(start)
-  var findings = List<Finding>(), routes = Map<PlaceId, Routes>()
+  var findings = List<Finding>(), routes = Map<NodeId, Routes>()
   for at, finding in found {
     invariant every id, known in routes {
       search.visits_to.has(id) and identical(known, @routes_to(search, start, id, max_paths))
@@ -266,7 +268,7 @@ pub fn Breakage.relisted(self, root: Pair, found: [Finding], max_paths: MaxPaths
   findings
 }
 
-fn Breakage.finding(self, id: PlaceId, problem: Problem, routes: Routes) -> Finding {
+fn Breakage.finding(self, id: NodeId, problem: Problem, routes: Routes) -> Finding {
   Finding {
     side: @comparison.side,
     pair: @broken.key_at(id),

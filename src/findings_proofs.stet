@@ -1,5 +1,5 @@
-// Why the findings are right. Each visit ends a true path, and every link from a visited place is
-// tried. So each place that a path leads to is visited, and gets its findings.
+// Why the findings are right. Each visit ends a true path, and every link from a visited node is
+// tried. So each node that a path leads to is visited, and gets its findings.
 part of findings
 
 // Whether this link goes where its step really leads from `pair`.
@@ -33,44 +33,44 @@ spec fn are_links_from(
   }
 }
 
-spec fn are_places_of(
+spec fn are_nodes_of(
   messages: Comparison,
   broken: Set<Pair>,
   links: [Link],
-  places: [Place],
+  nodes: [Node],
 ) -> Bool {
-  places.size <= broken.size and every at, place in places {
-    messages.are_problems_at(broken.keys()[at], place.problems)
-      and are_links_from(messages, broken, links, broken.keys()[at], place.links)
+  nodes.size <= broken.size and every at, node in nodes {
+    messages.are_problems_at(broken.keys()[at], node.problems)
+      and are_links_from(messages, broken, links, broken.keys()[at], node.links)
   }
 }
 
-spec fn Breakage.leaves(self, from: PlaceId, link: LinkId) -> Bool {
+spec fn Breakage.leaves(self, from: NodeId, link: LinkId) -> Bool {
   link < @links.size and @links[link].from == from
 }
 
 // Where a route has got to after `count` links.
-spec fn Breakage.place_at(self, start: PlaceId, route: [LinkId], count: Int) -> PlaceId {
+spec fn Breakage.node_at(self, start: NodeId, route: [LinkId], count: Int) -> NodeId {
   link = route.get(count - 1) else return start
   @links.get(link)?.to else start
 }
 
-spec fn Breakage.is_route(self, start: PlaceId, route: [LinkId], goal: PlaceId) -> Bool {
-  @place_at(start, route, route.size) == goal
-    and every at, link in route { @leaves(@place_at(start, route, at), link) }
+spec fn Breakage.is_route(self, start: NodeId, route: [LinkId], goal: NodeId) -> Bool {
+  @node_at(start, route, route.size) == goal
+    and every at, link in route { @leaves(@node_at(start, route, at), link) }
 }
 
-// Whether each place lists just the links that leave it.
-spec fn are_exits_of(places: [Place], links: [Link]) -> Bool {
-  (every id, link in links { link.from < places.size and places[link.from].links.has(id) })
-    and every from, place in places {
-      every id in place.links { id < links.size and links[id].from == from }
+// Whether each node lists just the links that leave it.
+spec fn are_exits_of(nodes: [Node], links: [Link]) -> Bool {
+  (every id, link in links { link.from < nodes.size and nodes[link.from].links.has(id) })
+    and every from, node in nodes {
+      every id in node.links { id < links.size and links[id].from == from }
     }
 }
 
-spec fn are_entrances_of(place_count: Int, links: [Link], entrances: [List<LinkId>]) -> Bool {
-  entrances.size == place_count
-    and (every id, link in links { link.to < place_count and entrances[link.to].has(id) })
+spec fn are_entrances_of(node_count: Int, links: [Link], entrances: [List<LinkId>]) -> Bool {
+  entrances.size == node_count
+    and (every id, link in links { link.to < node_count and entrances[link.to].has(id) })
 }
 
 spec fn Search.route(self, visit: Size) -> [LinkId] { route_to(@visits, visit) }
@@ -87,20 +87,20 @@ spec fn Breakage.steps(self, route: [LinkId]) -> [Step] {
   route.map(link => @links.get(link)?.step else Step.item)
 }
 
-spec fn Breakage.is_true_visit(self, search: Search, start: PlaceId, visit: Visit) -> Bool {
-  visit.place < @places.size
+spec fn Breakage.is_true_visit(self, search: Search, start: NodeId, visit: Visit) -> Bool {
+  visit.node < @nodes.size
     and if visit.arrival is some(arrival) {
       search.visits.get(arrival.previous_visit) is some(previous)
-        and search.visits_to[previous.place][0] == arrival.previous_visit
-        and previous.place < @places.size
-        and @places[previous.place].links.has(arrival.link)
-        and @links.get(arrival.link)?.to == visit.place
+        and search.visits_to[previous.node][0] == arrival.previous_visit
+        and previous.node < @nodes.size
+        and @nodes[previous.node].links.has(arrival.link)
+        and @links.get(arrival.link)?.to == visit.node
     } else {
-      visit.place == start
+      visit.node == start
     }
 }
 
-spec fn Breakage.is_true_search(self, search: Search, start: PlaceId) -> Bool {
+spec fn Breakage.is_true_search(self, search: Search, start: NodeId) -> Bool {
   search.visits.size > 0
     and search.visits[0].arrival is none
     and every visit in search.visits { @is_true_visit(search, start, visit) }
@@ -115,21 +115,21 @@ spec fn Breakage.is_tried(self, search: Search, link: LinkId) -> Bool {
 
 spec fn Search.last_link(self, visit: Size) -> LinkId? { @visits.get(visit)?.arrival?.link }
 
-// Whether the search has tried each link from its first `count` places.
+// Whether the search has tried each link from its first `count` nodes.
 spec fn Breakage.is_explored(self, search: Search, count: Int) -> Bool {
   count <= search.visits_to.size and every at in 0..count {
-    @places.get(search.visits_to.keys()[at]) is some(place)
-      and every link in place.links { @is_tried(search, link) }
+    @nodes.get(search.visits_to.keys()[at]) is some(node)
+      and every link in node.links { @is_tried(search, link) }
   }
 }
 
-spec fn Breakage.is_whole_search(self, search: Search, start: PlaceId) -> Bool {
+spec fn Breakage.is_whole_search(self, search: Search, start: NodeId) -> Bool {
   @is_true_search(search, start) and @is_explored(search, search.visits_to.size)
 }
 
-proof fn visit_ends_its_route(breakage: Breakage, search: Search, start: PlaceId, at: Size) {
+proof fn visit_ends_its_route(breakage: Breakage, search: Search, start: NodeId, at: Size) {
   require breakage.is_true_search(search, start), at < search.visits.size
-  claim breakage.is_route(start, search.route(at), search.visits[at].place)
+  claim breakage.is_route(start, search.route(at), search.visits[at].node)
   decreases at
 
   if search.visits[at].arrival is some(arrival) {
@@ -137,9 +137,9 @@ proof fn visit_ends_its_route(breakage: Breakage, search: Search, start: PlaceId
   }
 }
 
-proof fn route_is_path(breakage: Breakage, start: PlaceId, route: [LinkId], goal: PlaceId) {
-  require breakage.is_route(start, route, goal), start < breakage.places.size
-  claim goal < breakage.places.size
+proof fn route_is_path(breakage: Breakage, start: NodeId, route: [LinkId], goal: NodeId) {
+  require breakage.is_route(start, route, goal), start < breakage.nodes.size
+  claim goal < breakage.nodes.size
     and breakage.comparison.follow(breakage.broken.keys()[start], breakage.steps(route))
       == breakage.broken.keys()[goal]
   decreases route.size
@@ -148,16 +148,16 @@ proof fn route_is_path(breakage: Breakage, start: PlaceId, route: [LinkId], goal
     last = route.size - 1
     earlier = breakage.steps(route[..last])
     step = breakage.links[link].step
-    route_is_path(breakage, start, route[..last], breakage.place_at(start, route, last))
+    route_is_path(breakage, start, route[..last], breakage.node_at(start, route, last))
     comparison.follow_further(breakage.comparison, breakage.broken.keys()[start], earlier, step)
   }
 }
 
-// Whether a problem at the place `id` has a finding, which covers each path that leads there.
+// Whether a problem at the node `id` has a finding, which covers each path that leads there.
 spec fn Breakage.is_reported(
   self,
   root: Pair,
-  id: PlaceId,
+  id: NodeId,
   problem: Problem,
   found: [Finding],
 ) -> Bool {
@@ -166,21 +166,21 @@ spec fn Breakage.is_reported(
   }
 }
 
-spec fn Breakage.is_finding_at(self, root: Pair, id: PlaceId, finding: Finding) -> Bool {
+spec fn Breakage.is_finding_at(self, root: Pair, id: NodeId, finding: Finding) -> Bool {
   @broken.keys().get(id) is some(pair)
     and finding.is_about(@comparison, root, pair)
-    and (finding.has_more_paths or every route: Route {
-      if @comparison.follow(root, route.steps) == pair {
-        any path in finding.paths { path == route.steps }
+    and (finding.has_more_paths or every path: MessagePath {
+      if @comparison.follow(root, path.steps) == pair {
+        any listed in finding.paths { listed == path.steps }
       }
     })
 }
 
 proof fn routes_cover_finding(
   breakage: Breakage,
-  start: PlaceId,
+  start: NodeId,
   root: Pair,
-  goal: PlaceId,
+  goal: NodeId,
   routes: [List<LinkId>],
   finding: Finding,
 ) {
@@ -188,8 +188,8 @@ proof fn routes_cover_finding(
   require breakage.comparison.is_covered(root, breakage.broken)
   require breakage.broken.keys().get(goal) is some(pair)
     and finding.is_about(breakage.comparison, root, pair)
-  require finding.has_more_paths or every walk: Walk {
-    if breakage.is_route(start, walk.links, goal) { is_among(walk.links, routes) }
+  require finding.has_more_paths or every route: Route {
+    if breakage.is_route(start, route.links, goal) { is_among(route.links, routes) }
   }
 
   require finding.paths.size == routes.size
@@ -198,39 +198,39 @@ proof fn routes_cover_finding(
 
   pair = breakage.broken.keys()[goal]
   comparison.problem_breaks(breakage.comparison, pair, finding.problem)
-  prove every route: Route {
-    if not finding.has_more_paths and breakage.comparison.follow(root, route.steps) == pair {
-      any path in finding.paths { path == route.steps }
+  prove every path: MessagePath {
+    if not finding.has_more_paths and breakage.comparison.follow(root, path.steps) == pair {
+      any listed in finding.paths { listed == path.steps }
     }
   } by {
-    path_is_route(breakage, start, root, route.steps, goal)
+    path_is_route(breakage, start, root, path.steps, goal)
   }
 }
 
 proof fn problem_is_reported(
   breakage: Breakage,
   search: Search,
-  start: PlaceId,
+  start: NodeId,
   root: Pair,
   found: [Finding],
-  route: Route,
+  path: MessagePath,
   problem: Problem,
 ) {
   require breakage.is_whole_search(search, start), breakage.broken.keys().get(start) == root
   require breakage.comparison.is_covered(root, breakage.broken)
   require every id, _ in search.visits_to {
-    id < breakage.places.size
-      and every each in breakage.places[id].problems { breakage.is_reported(root, id, each, found) }
+    id < breakage.nodes.size
+      and every each in breakage.nodes[id].problems { breakage.is_reported(root, id, each, found) }
   }
 
-  require breakage.comparison.leads_to(root, route, problem)
-  claim any finding in found { finding.covers(breakage.comparison, root, route, problem) }
+  require breakage.comparison.leads_to(root, path, problem)
+  claim any finding in found { finding.covers(breakage.comparison, root, path, problem) }
 
-  if breakage.comparison.follow(root, route.steps) is some(pair) {
+  if breakage.comparison.follow(root, path.steps) is some(pair) {
     comparison.problem_breaks(breakage.comparison, pair, problem)
     if breakage.broken.position(pair) is some(id) {
-      path_is_route(breakage, start, root, route.steps, id)
-      route_has_a_visit(breakage, search, start, breakage.route_along(start, route.steps), id)
+      path_is_route(breakage, start, root, path.steps, id)
+      route_has_a_visit(breakage, search, start, breakage.route_along(start, path.steps), id)
       prove breakage.is_reported(root, id, problem, found)
     }
   }

@@ -3,22 +3,16 @@
 part of findings
 
 // The links that a path follows from `start`.
-spec fn Breakage.route_along(self, start: PlaceId, path: [Step]) -> [LinkId] {
+spec fn Breakage.route_along(self, start: NodeId, path: [Step]) -> [LinkId] {
   decreases path.size
 
   step = path.last() else return []
   earlier = @route_along(start, path[..path.size - 1])
-  place = @places.get(@place_at(start, earlier, earlier.size)) else return []
-  earlier + [place.links.first_where(id => @links.get(id)?.step == step) else 0]
+  node = @nodes.get(@node_at(start, earlier, earlier.size)) else return []
+  earlier + [node.links.first_where(id => @links.get(id)?.step == step) else 0]
 }
 
-proof fn path_is_route(
-  breakage: Breakage,
-  start: PlaceId,
-  root: Pair,
-  path: [Step],
-  goal: PlaceId,
-) {
+proof fn path_is_route(breakage: Breakage, start: NodeId, root: Pair, path: [Step], goal: NodeId) {
   require breakage.broken.keys().get(start) == root
   require breakage.comparison.is_covered(root, breakage.broken)
   require breakage.broken.keys().get(goal) is some(pair)
@@ -37,7 +31,7 @@ proof fn path_is_route(
       prove breakage.broken.has(outer)
       if breakage.broken.position(outer) is some(from) {
         path_is_route(breakage, start, root, earlier, from)
-        prove has_step(breakage.links, breakage.places[from].links, step)
+        prove has_step(breakage.links, breakage.nodes[from].links, step)
       }
     }
   }
@@ -46,10 +40,10 @@ proof fn path_is_route(
 // A link that's followed twice is the same step from the same pair.
 proof fn route_is_trail(
   breakage: Breakage,
-  start: PlaceId,
+  start: NodeId,
   root: Pair,
   route: [LinkId],
-  goal: PlaceId,
+  goal: NodeId,
 ) {
   require breakage.broken.keys().get(start) == root, breakage.is_route(start, route, goal)
   require passes_no_field_twice(breakage.comparison, root, breakage.steps(route))
@@ -66,9 +60,9 @@ proof fn route_is_trail(
 
 proof fn trails_fill_finding(
   breakage: Breakage,
-  start: PlaceId,
+  start: NodeId,
   root: Pair,
-  goal: PlaceId,
+  goal: NodeId,
   routes: [List<LinkId>],
   finding: Finding,
   max_paths: Int,
@@ -84,15 +78,15 @@ proof fn trails_fill_finding(
 
   pair = breakage.broken.keys()[goal]
   comparison.problem_breaks(breakage.comparison, pair, finding.problem)
-  prove every route: Route {
+  prove every path: MessagePath {
     if routes.size < max_paths
-        and breakage.comparison.follow(root, route.steps) == pair
-        and passes_no_field_twice(breakage.comparison, root, route.steps) {
-      any path in finding.paths { path == route.steps }
+        and breakage.comparison.follow(root, path.steps) == pair
+        and passes_no_field_twice(breakage.comparison, root, path.steps) {
+      any listed in finding.paths { listed == path.steps }
     }
   } by {
-    walk = Walk { links: breakage.route_along(start, route.steps) }
-    path_is_route(breakage, start, root, route.steps, goal)
-    route_is_trail(breakage, start, root, walk.links, goal)
+    route = Route { links: breakage.route_along(start, path.steps) }
+    path_is_route(breakage, start, root, path.steps, goal)
+    route_is_trail(breakage, start, root, route.links, goal)
   }
 }

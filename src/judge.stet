@@ -1,4 +1,4 @@
-// The rules for one place in a message. They're all one rule: whatever the sender may send, the
+// The rules for one point in a message. They're all one rule: whatever the sender may send, the
 // reader has to be able to read. Requests and responses get opposite standards because the two
 // descriptions swap those roles.
 import ./description { Field, Shape, ShapeId }
@@ -9,12 +9,12 @@ import ./number { Number }
 // response is sent as the proposed one says, and read as the published one says.
 pub type Side = request | response
 
-// The shapes that the sender and the reader have for the same place in a message.
+// The shapes that the sender and the reader have for the same point in a message.
 pub data Pair { sent: ShapeId, read: ShapeId }
 
 pub type Step = field(Text) | case(Text) | item
 
-// A place that's one step inside another.
+// A point that's one step inside another.
 pub data Part { step: Step, pair: Pair }
 
 pub type Kind = nothing | boolean | integer | number | text | list | record | choice
@@ -35,7 +35,7 @@ pub type Problem =
   | unknown_field(Text)
   | unknown_case(Text)
 
-// Returns the problems at this place, but not those inside its parts.
+// Returns the problems at this point, but not those inside its parts.
 pub fn problems(side: Side, sent: Shape, read: Shape) -> List<Problem> {
   claim result.is_empty() == agree(side, sent, read)
   claim every problem in result { has_problem(side, sent, read, problem) }
@@ -147,7 +147,7 @@ pub table kind_of(shape: Shape) -> Kind {
   :choice(_)  => :choice
 }
 
-// Whether the sender and the reader agree about one place, leaving aside what's inside it.
+// Whether the sender and the reader agree about one point, leaving aside what's inside it.
 pub spec fn agree(side: Side, sent: Shape, read: Shape) -> Bool {
   match (sent, read) {
     (:nothing, :nothing) | (:boolean, :boolean) => true
@@ -167,7 +167,7 @@ pub spec fn agree(side: Side, sent: Shape, read: Shape) -> Bool {
   }
 }
 
-// Whether `pair` is one step inside this place.
+// Whether `pair` is one step inside this point.
 pub spec fn is_inside(pair: Pair, sent: Shape, read: Shape) -> Bool {
   match (sent, read) {
     (:list(length, from), :list(_, to)) =>

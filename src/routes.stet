@@ -1,47 +1,47 @@
-// Finds the shortest routes to one place. A route is a list of links.
+// Finds the shortest routes to one node.
 //
-// One search of a message finds the shortest route to every place, and each other way into it. Any
+// One search of a message finds the shortest route to every node, and each other way into it. Any
 // other route to a goal joins a known one by such a way, and follows it from there. So the work for
 // one goal depends on the routes that are tried, and not on how many more the limit has room for.
 part of findings
 
 // The end of one route, which extends the route of an earlier visit. `depth` is its length.
-type Visit { place: PlaceId, arrival: Arrival? = none, depth: Size = 0 }
+type Visit { node: NodeId, arrival: Arrival? = none, depth: Size = 0 }
 type Arrival { previous_visit: Size, link: LinkId }
 
 // The visits are in the order of their routes: shortest first, and then by their links.
 type Search {
   visits: List<Visit> = [],
-  visits_to: Map<PlaceId, List<Size>> = Map(),
+  visits_to: Map<NodeId, List<Size>> = Map(),
   ranks: List<Int> = [],  // The order by links alone, of the visits that no other extends.
 }
   claim every at, visit in @visits {
-    @visits_to.get(visit.place) is some(listed)
+    @visits_to.get(visit.node) is some(listed)
       and listed.has(at)
       and listed[0] <= at
       and (if visit.arrival is some(arrival) { arrival.previous_visit < at })
   }
   claim every id, listed in @visits_to {
-    listed.size > 0 and every at in listed { at < @visits.size and @visits[at].place == id }
+    listed.size > 0 and every at in listed { at < @visits.size and @visits[at].node == id }
   }
 
-// This is a breadth-first search, which only goes on from its first visit to each place.
-fn Breakage.search(self, start: PlaceId) -> Search {
-  proved require start < @places.size
+// This is a breadth-first search, which only goes on from its first visit to each node.
+fn Breakage.search(self, start: NodeId) -> Search {
+  proved require start < @nodes.size
   claim @is_whole_search(result, start)
 
   var search = Search {}, next = 0
-  search.add(Visit { place: start })
+  search.add(Visit { node: start })
   while next < search.visits_to.size {
     from = search.visits_to.key_at(next)
     previous_visit = search.visits_to[from][0]
     depth = search.visits[previous_visit].depth + 1
-    for at, link in @places[from].links {
+    for at, link in @nodes[from].links {
       invariant search.visits_to.keys().get(next) == from
       invariant @is_true_search(search, start) and @is_explored(search, next)
-      invariant every done in @places[from].links[..at] { @is_tried(search, done) }
+      invariant every done in @nodes[from].links[..at] { @is_tried(search, done) }
 
-      search.add(Visit { place: @links[link].to, arrival: Arrival { previous_visit, link }, depth })
+      search.add(Visit { node: @links[link].to, arrival: Arrival { previous_visit, link }, depth })
     }
 
     next += 1
@@ -59,7 +59,7 @@ fn Search.add(edit self, visit: Visit) {
     @visits_to.get(id) is some(now) and listed.is_prefix_of(now)
   }
 
-  @visits_to.get_or_insert(visit.place, []).push(@visits.size)
+  @visits_to.get_or_insert(visit.node, []).push(@visits.size)
   @visits.push(visit)
 }
 
@@ -97,61 +97,61 @@ fn Search.links_to(self, visit: Size) -> List<LinkId> {
 // A route that's been tried, after `number` others.
 type Tried { number: Int, route: Frozen<List<LinkId>> }
 
-// The route that enters `place` as its `nth` visit does, and then follows `known` from its link
+// The route that enters `node` as its `nth` visit does, and then follows `known` from its link
 // `at`. It stands for all those that end in that way, or that enter as a later visit does.
-type Join { known: Tried, at: Size, place: PlaceId, nth: Size, order: (Int, Int, Int) }
+type Join { known: Tried, at: Size, node: NodeId, nth: Size, order: (Int, Int, Int) }
 
 fn is_before(a: Join, b: Join) -> Bool { a.order < b.order }
 
-// Adds a Join to `waiting`, if the place has that many visits.
-fn Search.offer(self, edit waiting: Heap<Join>, known: Tried, at: Size, place: PlaceId, nth: Size) {
+// Adds a Join to `waiting`, if the node has that many visits.
+fn Search.offer(self, edit waiting: Heap<Join>, known: Tried, at: Size, node: NodeId, nth: Size) {
   claim every join in waiting.items() {
     (old waiting).items().has(join)
-      or (join.known.route == known.route and join.at == at and join.place == place)
+      or (join.known.route == known.route and join.at == at and join.node == node)
   }
 
-  claim every walk: Walk {
-    if @is_waiting(walk.links, (old waiting).items())
-        or @joins(walk.links, known.route, at, place, nth) {
-      @is_waiting(walk.links, waiting.items())
+  claim every route: Route {
+    if @is_waiting(route.links, (old waiting).items())
+        or @joins(route.links, known.route, at, node, nth) {
+      @is_waiting(route.links, waiting.items())
     }
   }
 
-  visit = @visits_to[place].get(nth) else return
+  visit = @visits_to[node].get(nth) else return
 
   // This is the order by length and then by links, without building the route. Two that begin with
   // the same visit are in the order of the routes that they join.
   order = (@visits[visit].depth + known.route.size - at, @ranks[visit], known.number)
-  waiting.push(Join { known, at, place, nth, order }, is_before)
+  waiting.push(Join { known, at, node, nth, order }, is_before)
 }
 
-// Offers the other ways into each place that `known` reaches after `from..to` links.
+// Offers the other ways into each node that `known` reaches after `from..to` links.
 fn Breakage.offer_joins(
   self,
   search: Search,
-  start: PlaceId,
+  start: NodeId,
   edit waiting: Heap<Join>,
   known: Tried,
   from: Size,
   to: Size,
 ) {
   proved require to <= known.route.size + 1
-  claim every goal: PlaceId {
+  claim every goal: NodeId {
     if @is_route(start, known.route, goal) and @are_joins(start, (old waiting).items(), goal) {
       @are_joins(start, waiting.items(), goal)
     }
   }
 
-  claim every walk: Walk {
-    if search.is_waiting(walk.links, (old waiting).items())
-        or @joins_within(search, start, walk.links, known.route, from, to) {
-      search.is_waiting(walk.links, waiting.items())
+  claim every route: Route {
+    if search.is_waiting(route.links, (old waiting).items())
+        or @joins_within(search, start, route.links, known.route, from, to) {
+      search.is_waiting(route.links, waiting.items())
     }
   }
 
   for at in from..to {
-    place = if at == 0 { start } else { @links[known.route[at - 1]].to }
-    search.offer(edit waiting, known, at, place, 1)
+    node = if at == 0 { start } else { @links[known.route[at - 1]].to }
+    search.offer(edit waiting, known, at, node, 1)
   }
 }
 
@@ -177,16 +177,16 @@ type Routes { listed: List<List<LinkId>>, has_more: Bool }
 fn Breakage.routes_to(
   self,
   search: Search,
-  start: PlaceId,
-  goal: PlaceId,
+  start: NodeId,
+  goal: NodeId,
   max_paths: MaxPaths,
 ) -> Routes {
   require search.visits_to.has(goal)
   proved require @is_whole_search(search, start)
   claim result.listed.size > 0 and @are_routes(start, result.listed, goal)
   claim result.listed.size >= max_paths or @has_trails(start, goal, [], result.listed, [])
-  claim result.has_more or every walk: Walk {
-    if @is_route(start, walk.links, goal) { is_among(walk.links, result.listed) }
+  claim result.has_more or every route: Route {
+    if @is_route(start, route.links, goal) { is_among(route.links, result.listed) }
   }
 
   proof visit_ends_its_route(self, search, start, search.visits_to[goal][0])
@@ -195,22 +195,22 @@ fn Breakage.routes_to(
   var waiting = Heap<Join>(), number = 0, has_skipped = false, wasted = 0
   shortest = Tried { number, route: Frozen.of(listed[0]) }
   @offer_joins(search, start, edit waiting, shortest, 0, shortest.route.size + 1)
-  prove every walk: Walk {
-    if @is_route(start, walk.links, goal) {
-      walk.links == listed[0] or search.is_waiting(walk.links, waiting.items())
+  prove every route: Route {
+    if @is_route(start, route.links, goal) {
+      route.links == listed[0] or search.is_waiting(route.links, waiting.items())
     }
   } by {
-    walk_joins_shortest(self, search, start, walk.links, listed[0], goal)
+    route_joins_shortest(self, search, start, route.links, listed[0], goal)
   }
 
   while listed.size < max_paths and waiting.pop(is_before) is some(join) {
     invariant listed.size > 0 and @is_branch(start, listed[0], 0, goal)
     invariant @are_routes(start, listed, goal) and @are_joins(start, waiting.items(), goal)
-    invariant every walk: Walk {
-      if @is_route(start, walk.links, goal) {
-        is_among(walk.links, listed)
-          or search.is_waiting(walk.links, waiting.items())
-          or (has_skipped and not @is_trail(start, walk.links, goal))
+    invariant every route: Route {
+      if @is_route(start, route.links, goal) {
+        is_among(route.links, listed)
+          or search.is_waiting(route.links, waiting.items())
+          or (has_skipped and not @is_trail(start, route.links, goal))
       }
     }
 
@@ -218,30 +218,30 @@ fn Breakage.routes_to(
       return Routes { listed: @with_detours(start, goal, listed, max_paths), has_more: true }
     }
 
-    head = search.links_to(search.visits_to[join.place][join.nth])
+    head = search.links_to(search.visits_to[join.node][join.nth])
     number += 1
     tried = Tried { number, route: Frozen.of(head + join.known.route[join.at..]) }
-    proof visit_ends_its_route(self, search, start, search.visits_to[join.place][join.nth])
+    proof visit_ends_its_route(self, search, start, search.visits_to[join.node][join.nth])
     proof join_is_route(self, start, head, join.known.route, join.at, goal)
     repeated = repeated_part(tried.route)
-    search.offer(edit waiting, join.known, join.at, join.place, join.nth + 1)
+    search.offer(edit waiting, join.known, join.at, join.node, join.nth + 1)
     @offer_joins(search, start, edit waiting, tried, repeated, head.size)
-    prove every walk: Walk {
-      if @is_route(start, walk.links, goal)
-          and search.joins(walk.links, join.known.route, join.at, join.place, join.nth) {
-        search.is_waiting(walk.links, waiting.items())
+    prove every route: Route {
+      if @is_route(start, route.links, goal)
+          and search.joins(route.links, join.known.route, join.at, join.node, join.nth) {
+        search.is_waiting(route.links, waiting.items())
           or if repeated == 0 {
-            walk.links == tried.route
+            route.links == tried.route
           } else {
-            not @is_trail(start, walk.links, goal)
+            not @is_trail(start, route.links, goal)
           }
       }
     } by {
-      join_is_split(self, search, start, walk.links, join, head, tried.route, goal)
+      join_is_split(self, search, start, route.links, join, head, tried.route, goal)
       if repeated > 0
-          and (walk.links == tried.route
-            or @joins_within(search, start, walk.links, tried.route, 0, repeated)) {
-        repeat_is_no_trail(self, search, start, walk.links, tried.route, repeated, goal)
+          and (route.links == tried.route
+            or @joins_within(search, start, route.links, tried.route, 0, repeated)) {
+        repeat_is_no_trail(self, search, start, route.links, tried.route, repeated, goal)
       }
     }
 

@@ -2,7 +2,7 @@
 part verdict_proofs
 
 import ./alarms
-import ./comparison { Comparison, Route }
+import ./comparison { Comparison, MessagePath }
 import ./description { Description, Operation }
 import ./findings { Breakage, Finding, MaxPaths }
 import ./judge { Pair, Problem, Side }
@@ -29,8 +29,8 @@ pub spec fn Change.breaks(self, published: Description, proposed: Description, n
   before = published.operations.get(name) else return false
   after = proposed.operations.get(name) else return self == :removal(name)
   :fault(side, pair, problem) = self else return false
-  Comparison(side, published, proposed).has_problem(pair, problem) and any route: Route {
-    Comparison(side, published, proposed).follow(comparison.root(side, before, after), route.steps)
+  Comparison(side, published, proposed).has_problem(pair, problem) and any path: MessagePath {
+    Comparison(side, published, proposed).follow(comparison.root(side, before, after), path.steps)
       == pair
   }
 }
