@@ -11,14 +11,6 @@ type Branch { route: List<LinkId>, fixed: Size }
 // The ways to a goal that use no closed link. `onward` has the first link of one for each node.
 type Approach { goal: NodeId, onward: List<LinkId?>, is_closed: List<Bool> }
 
-fn entrances_of(node_count: Size, links: [Link]) -> List<List<LinkId>> {
-  claim are_entrances_of(node_count, links, result)
-
-  var entrances = List.filled(node_count, List<LinkId>())
-  for id, link in links { entrances[link.to].push(id) }
-  entrances
-}
-
 // Adds to the `known` routes from `start` to `goal`, until there are `max_paths` or there's no
 // other that follows no link twice. They're returned shortest first, and then by their links.
 fn Breakage.with_detours(

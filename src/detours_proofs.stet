@@ -1,19 +1,6 @@
-// Why the search for one node misses no trail, which is a route that follows no link twice. Each
-// trail has either been found, or belongs to a branch that's still waiting.
+// Why detours miss no trail. Each has either been found, or belongs to a branch that's still
+// waiting.
 part of findings
-
-// A route of any length, for an `every` to range over.
-spec data Route { links: List<LinkId> }
-
-spec fn Breakage.is_trail(self, start: NodeId, route: [LinkId], goal: NodeId) -> Bool {
-  @is_route(start, route, goal) and every later in 0..route.size {
-    every earlier in 0..later { route[earlier] != route[later] }
-  }
-}
-
-spec fn is_among(route: [LinkId], routes: [List<LinkId>]) -> Bool {
-  any each in routes { each == route }
-}
 
 spec fn begins_with(route: [LinkId], other: [LinkId], count: Int) -> Bool {
   count <= route.size and count <= other.size and every at in 0..count { route[at] == other[at] }
@@ -37,10 +24,6 @@ spec fn Breakage.has_trails(
       is_among(route.links, routes) or is_in_branches(route.links, branches)
     }
   }
-}
-
-spec fn Breakage.are_routes(self, start: NodeId, routes: [List<LinkId>], goal: NodeId) -> Bool {
-  every route in routes { @is_route(start, route, goal) }
 }
 
 spec fn Breakage.are_found(
@@ -165,26 +148,5 @@ proof fn turns_have_trails(
     if at < route.links.size {
       trail_arrives(breakage, approach, start, route.links, at, at + 1)
     }
-  }
-}
-
-// The nodes on a route were all visited before its end was.
-proof fn first_route_is_direct(
-  breakage: Breakage,
-  search: Search,
-  start: NodeId,
-  at: Size,
-  goal: NodeId,
-) {
-  require breakage.is_true_search(search, start), at < search.visits.size
-  require every earlier in 0..at { search.visits[earlier].node != goal }
-  claim every count in 0..search.route(at).size {
-    breakage.node_at(start, search.route(at), count) != goal
-  }
-
-  decreases at
-
-  if search.visits[at].arrival is some(arrival) {
-    first_route_is_direct(breakage, search, start, arrival.previous_visit, goal)
   }
 }

@@ -1,157 +1,6 @@
-// Why the findings are right. Each visit ends a true path, and every link from a visited node is
-// tried. So each node that a path leads to is visited, and gets its findings.
+// Why no problem is left out. Each path to a problem is a route, so its node is visited, and gets
+// findings that list the path or say that there are more.
 part of findings
-
-// Whether this link goes where its step really leads from `pair`.
-spec fn is_link_from(
-  messages: Comparison,
-  broken: Set<Pair>,
-  links: [Link],
-  pair: Pair,
-  id: LinkId,
-) -> Bool {
-  id < links.size
-    and links[id].to < broken.size
-    and messages.inside(pair, links[id].step) == broken.keys()[links[id].to]
-}
-
-spec fn has_step(links: [Link], ids: [LinkId], step: Step) -> Bool {
-  any id in ids { id < links.size and links[id].step == step }
-}
-
-spec fn are_links_from(
-  messages: Comparison,
-  broken: Set<Pair>,
-  links: [Link],
-  pair: Pair,
-  ids: [LinkId],
-) -> Bool {
-  (every id in ids { is_link_from(messages, broken, links, pair, id) }) and every step: Step {
-    if messages.inside(pair, step) is some(inner) and broken.has(inner) {
-      has_step(links, ids, step)
-    }
-  }
-}
-
-spec fn are_nodes_of(
-  messages: Comparison,
-  broken: Set<Pair>,
-  links: [Link],
-  nodes: [Node],
-) -> Bool {
-  nodes.size <= broken.size and every at, node in nodes {
-    messages.are_problems_at(broken.keys()[at], node.problems)
-      and are_links_from(messages, broken, links, broken.keys()[at], node.links)
-  }
-}
-
-spec fn Breakage.leaves(self, from: NodeId, link: LinkId) -> Bool {
-  link < @links.size and @links[link].from == from
-}
-
-// Where a route has got to after `count` links.
-spec fn Breakage.node_at(self, start: NodeId, route: [LinkId], count: Int) -> NodeId {
-  link = route.get(count - 1) else return start
-  @links.get(link)?.to else start
-}
-
-spec fn Breakage.is_route(self, start: NodeId, route: [LinkId], goal: NodeId) -> Bool {
-  @node_at(start, route, route.size) == goal
-    and every at, link in route { @leaves(@node_at(start, route, at), link) }
-}
-
-// Whether each node lists just the links that leave it.
-spec fn are_exits_of(nodes: [Node], links: [Link]) -> Bool {
-  (every id, link in links { link.from < nodes.size and nodes[link.from].links.has(id) })
-    and every from, node in nodes {
-      every id in node.links { id < links.size and links[id].from == from }
-    }
-}
-
-spec fn are_entrances_of(node_count: Int, links: [Link], entrances: [List<LinkId>]) -> Bool {
-  entrances.size == node_count
-    and (every id, link in links { link.to < node_count and entrances[link.to].has(id) })
-}
-
-spec fn Search.route(self, visit: Size) -> [LinkId] { route_to(@visits, visit) }
-
-spec fn route_to(visits: [Visit], visit: Size) -> [LinkId] {
-  decreases visit
-
-  arrival = visits.get(visit)?.arrival else return []
-  if arrival.previous_visit >= visit { return [] }
-  route_to(visits, arrival.previous_visit) + [arrival.link]
-}
-
-spec fn Breakage.steps(self, route: [LinkId]) -> [Step] {
-  route.map(link => @links.get(link)?.step else Step.item)
-}
-
-spec fn Breakage.is_true_visit(self, search: Search, start: NodeId, visit: Visit) -> Bool {
-  visit.node < @nodes.size
-    and if visit.arrival is some(arrival) {
-      search.visits.get(arrival.previous_visit) is some(previous)
-        and search.visits_to[previous.node][0] == arrival.previous_visit
-        and previous.node < @nodes.size
-        and @nodes[previous.node].links.has(arrival.link)
-        and @links.get(arrival.link)?.to == visit.node
-    } else {
-      visit.node == start
-    }
-}
-
-spec fn Breakage.is_true_search(self, search: Search, start: NodeId) -> Bool {
-  search.visits.size > 0
-    and search.visits[0].arrival is none
-    and every visit in search.visits { @is_true_visit(search, start, visit) }
-}
-
-// Whether a visit arrives at the end of `link` by it.
-spec fn Breakage.is_tried(self, search: Search, link: LinkId) -> Bool {
-  link < @links.size
-    and search.visits_to.get(@links[link].to) is some(listed)
-    and any at in listed { search.last_link(at) == link }
-}
-
-spec fn Search.last_link(self, visit: Size) -> LinkId? { @visits.get(visit)?.arrival?.link }
-
-// Whether the search has tried each link from its first `count` nodes.
-spec fn Breakage.is_explored(self, search: Search, count: Int) -> Bool {
-  count <= search.visits_to.size and every at in 0..count {
-    @nodes.get(search.visits_to.keys()[at]) is some(node)
-      and every link in node.links { @is_tried(search, link) }
-  }
-}
-
-spec fn Breakage.is_whole_search(self, search: Search, start: NodeId) -> Bool {
-  @is_true_search(search, start) and @is_explored(search, search.visits_to.size)
-}
-
-proof fn visit_ends_its_route(breakage: Breakage, search: Search, start: NodeId, at: Size) {
-  require breakage.is_true_search(search, start), at < search.visits.size
-  claim breakage.is_route(start, search.route(at), search.visits[at].node)
-  decreases at
-
-  if search.visits[at].arrival is some(arrival) {
-    visit_ends_its_route(breakage, search, start, arrival.previous_visit)
-  }
-}
-
-proof fn route_is_path(breakage: Breakage, start: NodeId, route: [LinkId], goal: NodeId) {
-  require breakage.is_route(start, route, goal), start < breakage.nodes.size
-  claim goal < breakage.nodes.size
-    and breakage.comparison.follow(breakage.broken.keys()[start], breakage.steps(route))
-      == breakage.broken.keys()[goal]
-  decreases route.size
-
-  if route.last() is some(link) {
-    last = route.size - 1
-    earlier = breakage.steps(route[..last])
-    step = breakage.links[link].step
-    route_is_path(breakage, start, route[..last], breakage.node_at(start, route, last))
-    comparison.follow_further(breakage.comparison, breakage.broken.keys()[start], earlier, step)
-  }
-}
 
 // Whether a problem at the node `id` has a finding, which covers each path that leads there.
 spec fn Breakage.is_reported(

@@ -2,41 +2,6 @@
 // and `routes_to` misses no trail while it has room.
 part of findings
 
-// The links that a path follows from `start`.
-spec fn Breakage.route_along(self, start: NodeId, path: [Step]) -> [LinkId] {
-  decreases path.size
-
-  step = path.last() else return []
-  earlier = @route_along(start, path[..path.size - 1])
-  node = @nodes.get(@node_at(start, earlier, earlier.size)) else return []
-  earlier + [node.links.first_where(id => @links.get(id)?.step == step) else 0]
-}
-
-proof fn path_is_route(breakage: Breakage, start: NodeId, root: Pair, path: [Step], goal: NodeId) {
-  require breakage.broken.keys().get(start) == root
-  require breakage.comparison.is_covered(root, breakage.broken)
-  require breakage.broken.keys().get(goal) is some(pair)
-    and breakage.comparison.follow(root, path) == pair
-    and breakage.comparison.is_broken(pair)
-  claim breakage.is_route(start, breakage.route_along(start, path), goal)
-    and breakage.steps(breakage.route_along(start, path)) == path
-  decreases path.size
-
-  if path.last() is some(step) {
-    messages = breakage.comparison
-    earlier = path[..path.size - 1]
-    comparison.follow_further(messages, root, earlier, step)
-    if messages.follow(root, earlier) is some(outer) {
-      comparison.broken_part_breaks(messages, outer, step, breakage.broken.keys()[goal])
-      prove breakage.broken.has(outer)
-      if breakage.broken.position(outer) is some(from) {
-        path_is_route(breakage, start, root, earlier, from)
-        prove has_step(breakage.links, breakage.nodes[from].links, step)
-      }
-    }
-  }
-}
-
 // A link that's followed twice is the same step from the same pair.
 proof fn route_is_trail(
   breakage: Breakage,

@@ -50,49 +50,6 @@ spec fn Breakage.joins_within(
   }
 }
 
-// Whether a route enters its first `count` nodes as their first visits do.
-spec fn Breakage.is_direct(
-  self,
-  search: Search,
-  start: NodeId,
-  route: [LinkId],
-  count: Int,
-) -> Bool {
-  every at in 0..count {
-    search.visits_to.get(@node_at(start, route, at)) is some(listed)
-      and search.last_link(listed[0]) == route.get(at - 1)
-  }
-}
-
-proof fn visit_is_direct(breakage: Breakage, search: Search, start: NodeId, at: Size) {
-  require breakage.is_true_search(search, start), at < search.visits.size
-  claim breakage.is_direct(search, start, search.route(at), search.route(at).size)
-  claim search.last_link(at) == search.route(at).last()
-  decreases at
-
-  if search.visits[at].arrival is some(arrival) {
-    visit_is_direct(breakage, search, start, arrival.previous_visit)
-  }
-}
-
-proof fn route_has_a_visit(
-  breakage: Breakage,
-  search: Search,
-  start: NodeId,
-  route: [LinkId],
-  goal: NodeId,
-) {
-  require breakage.is_whole_search(search, start), breakage.is_route(start, route, goal)
-  claim search.visits_to.get(goal) is some(listed)
-    and any at in listed { search.last_link(at) == route.last() }
-  decreases route.size
-
-  if route.last() is some(link) {
-    route_has_a_visit(breakage, search, start, route[..route.size - 1], breakage.links[link].from)
-    prove breakage.is_tried(search, link)
-  }
-}
-
 // Going backward, a route either keeps to a direct one, or leaves it as some later visit arrived.
 proof fn route_joins_known(
   breakage: Breakage,
