@@ -35,9 +35,7 @@ pub fn Breakage.new(comparison: Comparison, take broken: Set<Pair>) -> Breakage 
   }
 
   entrances = entrances_of(nodes.size, links)
-
-  // A detour takes a pass over all the links, which is quick beside trying them in routes.
-  patience = 1000 + links.size / 8
+  patience = patience_for(links.size)
   Breakage { comparison, broken, nodes, links, entrances, patience }
 }
 

@@ -5,10 +5,10 @@
 // The limit never hides a problem, and a finding says if it has more paths.
 //
 // breakage.stet makes a graph of the broken pairs, and search.stet searches it once for each
-// message. From that, routes.stet lists the shortest routes to each problem, and detours.stet takes
-// over if too many turn out to pass a field twice.
-part breakage, search, routes, detours
-part breakage_proofs, search_proofs, routes_proofs, detours_proofs, findings_proofs, fullness_proofs
+// message. From that, joins.stet tries the routes to a problem in order, and routes.stet lists
+// them. If too many turn out to pass a field twice, detours.stet takes over.
+part breakage, search, joins, routes, detours
+part breakage_proofs, search_proofs, joins_proofs, detours_proofs, findings_proofs, fullness_proofs
 
 import ./comparison { Comparison, MessagePath }
 import ./judge { Pair, Problem, Side, Step }

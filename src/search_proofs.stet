@@ -12,6 +12,10 @@ spec fn route_to(visits: [Visit], visit: Size) -> [LinkId] {
   route_to(visits, arrival.previous_visit) + [arrival.link]
 }
 
+spec fn Search.is_first_route(self, route: [LinkId], goal: NodeId) -> Bool {
+  @visits_to.get(goal) is some(listed) and route == @route(listed[0])
+}
+
 spec fn Search.last_link(self, visit: Size) -> LinkId? { @visits.get(visit)?.arrival?.link }
 
 spec fn Breakage.is_true_visit(self, search: Search, start: NodeId, visit: Visit) -> Bool {

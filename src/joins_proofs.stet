@@ -27,6 +27,19 @@ spec fn Search.is_waiting(self, route: [LinkId], waiting: [Join]) -> Bool {
   }
 }
 
+// Whether the route is still to be tried, or else it's no trail, and a skip has been noted.
+spec fn Breakage.accounts_for(
+  self,
+  search: Search,
+  start: NodeId,
+  goal: NodeId,
+  untried: Untried,
+  route: [LinkId],
+) -> Bool {
+  search.is_waiting(route, untried.waiting.items())
+    or (untried.has_skipped and not @is_trail(start, route, goal))
+}
+
 spec fn Breakage.are_joins(self, start: NodeId, waiting: [Join], goal: NodeId) -> Bool {
   every join in waiting {
     @is_route(start, join.known.route, goal)
@@ -80,23 +93,26 @@ proof fn route_joins_known(
 }
 
 // Every other route to the goal joins the shortest somewhere.
-proof fn route_joins_shortest(
+proof fn all_join_shortest(
   breakage: Breakage,
   search: Search,
   start: NodeId,
-  route: [LinkId],
-  known: [LinkId],
+  shortest: [LinkId],
   goal: NodeId,
 ) {
-  require breakage.is_whole_search(search, start), breakage.is_route(start, route, goal)
-  require search.visits_to.get(goal) is some(listed) and known == search.route(listed[0])
-  claim route == known or breakage.joins_within(search, start, route, known, 0, known.size + 1)
-
-  visit_is_direct(breakage, search, start, search.visits_to[goal][0])
-  visit_ends_its_route(breakage, search, start, search.visits_to[goal][0])
-  route_has_a_visit(breakage, search, start, route, goal)
-  if route.last() == known.last() {
-    route_joins_known(breakage, search, start, route, known, known.size, goal)
+  require breakage.is_whole_search(search, start), search.is_first_route(shortest, goal)
+  claim every route: Route {
+    if breakage.is_route(start, route.links, goal) {
+      route.links == shortest
+        or breakage.joins_within(search, start, route.links, shortest, 0, shortest.size + 1)
+    }
+  } by {
+    visit_is_direct(breakage, search, start, search.visits_to[goal][0])
+    visit_ends_its_route(breakage, search, start, search.visits_to[goal][0])
+    route_has_a_visit(breakage, search, start, route.links, goal)
+    if route.links.last() == shortest.last() {
+      route_joins_known(breakage, search, start, route.links, shortest, shortest.size, goal)
+    }
   }
 }
 
@@ -158,4 +174,45 @@ proof fn repeat_is_no_trail(
   require is_repeated(tried, repeated)
   require route == tried or breakage.joins_within(search, start, route, tried, 0, repeated)
   claim not breakage.is_trail(start, route, goal)
+}
+
+// Of the routes that a Join stands for, each is its own, or is offered again, or is no trail.
+proof fn trying_loses_no_trail(
+  breakage: Breakage,
+  search: Search,
+  start: NodeId,
+  join: Join,
+  head: [LinkId],
+  tried: [LinkId],
+  repeated: Int,
+  goal: NodeId,
+) {
+  require breakage.is_whole_search(search, start), breakage.are_joins(start, [join], goal)
+  require search.visits_to.get(join.node) is some(listed)
+    and join.nth < listed.size
+    and head == search.route(listed[join.nth])
+  require tried == head + join.known.route[join.at..], repeated == 0 or is_repeated(tried, repeated)
+  claim breakage.is_route(start, tried, goal)
+  claim every route: Route {
+    if breakage.is_route(start, route.links, goal)
+        and search.joins(route.links, join.known.route, join.at, join.node, join.nth) {
+      search.joins(route.links, join.known.route, join.at, join.node, join.nth + 1)
+        or breakage.joins_within(search, start, route.links, tried, repeated, head.size)
+        or if repeated == 0 {
+          route.links == tried
+        } else {
+          not breakage.is_trail(start, route.links, goal)
+        }
+    }
+  } by {
+    join_is_split(breakage, search, start, route.links, join, head, tried, goal)
+    if repeated > 0
+        and (route.links == tried
+          or breakage.joins_within(search, start, route.links, tried, 0, repeated)) {
+      repeat_is_no_trail(breakage, search, start, route.links, tried, repeated, goal)
+    }
+  }
+
+  visit_ends_its_route(breakage, search, start, search.visits_to[join.node][join.nth])
+  join_is_route(breakage, start, head, join.known.route, join.at, goal)
 }
