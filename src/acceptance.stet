@@ -5,9 +5,9 @@ part acceptance_proofs
 
 import ./changes { Wording }
 import ./description { Description }
-import ./findings { MaxPaths }
+import ./findings { Change, MaxPaths, change_of }
 import ./report
-import ./verdict { Change, Damage, change_of, reports }
+import ./verdict { Damage, reports }
 
 pub data Line { number: Int, text: Text }
 
@@ -161,7 +161,7 @@ pub fn check(
   matches = match_lines(lines, affected, published, proposed)
   var left = without(affected, matches.accepted)
   if max_paths > 1 and not left.is_empty() {
-    left = verdict.relisted(left, published, proposed, max_paths)
+    left = verdict.check_within(verdict.scope_of(left), published, proposed, max_paths)
   }
 
   prove every name: Text {

@@ -1,10 +1,11 @@
 // Gives each change one line, which is the same in every operation that it breaks. Users keep these
 // lines in files to accept changes, so no two changes may share one, and their wording has to last.
 import ./description { Description, ShapeId }
+import ./findings { Change }
 import ./judge { Pair, Problem, Side }
 import ./places { Places }
 import ./report
-import ./verdict { Change, Damage }
+import ./verdict { Damage }
 
 pub type Wording { published: Places, proposed: Places }
 

@@ -11,6 +11,7 @@ part breakage, search, joins, routes, detours
 part breakage_proofs, search_proofs, joins_proofs, detours_proofs, findings_proofs, fullness_proofs
 
 import ./comparison { Comparison, MessagePath }
+import ./description { Description }
 import ./judge { Pair, Problem, Side, Step }
 
 pub type MaxPaths = Int where it >= 1
@@ -22,6 +23,40 @@ pub data Finding {
   problem: Problem,
   paths: List<List<Step>>,
   has_more_paths: Bool,
+}
+
+// Something that breaks old clients, whichever operations and paths lead to it.
+pub type Change = removal(operation: Text) | fault(Side, Pair, Problem)
+
+pub fn change_of(finding: Finding) -> Change { :fault(finding.side, finding.pair, finding.problem) }
+
+// Whether the change breaks this operation, at any depth.
+pub spec fn Change.breaks(self, published: Description, proposed: Description, name: Text) -> Bool {
+  before = published.operations.get(name) else return false
+  after = proposed.operations.get(name) else return self == :removal(name)
+  :fault(side, pair, problem) = self else return false
+  Comparison(side, published, proposed).has_problem(pair, problem) and any path: MessagePath {
+    Comparison(side, published, proposed).follow(comparison.root(side, before, after), path.steps)
+      == pair
+  }
+}
+
+// The changes that findings are wanted for.
+pub type Wanted = all | only(Set<Change>)
+
+pub spec fn Wanted.has(self, change: Change) -> Bool {
+  if self is :only(changes) { changes.has(change) }
+}
+
+pub fn Wanted.includes(self, change: Change) -> Bool {
+  claim result == @has(change)
+
+  if self is :only(changes) { changes.has(change) } else { true }
+}
+
+fn Wanted.has_any_on(self, side: Side) -> Bool {
+  :only(changes) = self else return true
+  changes.any(change => change is :fault(its_side, _, _) and its_side == side)
 }
 
 // Whether the finding has paths, and they all lead from `root` to `pair`, which has its problem.
@@ -85,8 +120,22 @@ pub spec fn are_complete(found: [Finding], messages: Comparison, root: Pair) -> 
   }
 }
 
-pub spec fn is_same_change(first: Finding, second: Finding) -> Bool {
-  first.side == second.side and first.pair == second.pair and first.problem == second.problem
+// Whether none of the wanted changes in the message is left out, at any depth.
+pub spec fn cover_wanted(
+  found: [Finding],
+  messages: Comparison,
+  root: Pair,
+  wanted: Wanted,
+) -> Bool {
+  every path: MessagePath {
+    every problem: Problem {
+      if messages.follow(root, path.steps) is some(pair)
+          and messages.has_problem(pair, problem)
+          and wanted.has(:fault(messages.side, pair, problem)) {
+        any finding in found { finding.covers(messages, root, path, problem) }
+      }
+    }
+  }
 }
 
 // Whether the finding has just the paths that a search for its pair gives. Those can't depend on
@@ -99,11 +148,13 @@ pub spec fn Breakage.gives(self, root: Pair, max_paths: MaxPaths, finding: Findi
     and finding == @finding(id, finding.problem, @routes_to(search, start, id, max_paths))
 }
 
-// Returns the findings in the message whose top is `root`, shallowest first.
-pub fn Breakage.findings(self, root: Pair, max_paths: MaxPaths) -> List<Finding> {
+// Returns the wanted findings in the message whose top is `root`, shallowest first. The others cost
+// nothing for their paths.
+pub fn Breakage.findings(self, root: Pair, wanted: Wanted, max_paths: MaxPaths) -> List<Finding> {
   claim every finding in result { finding.is_true(@comparison, root) }
+  claim every finding in result { wanted.has(change_of(finding)) }
   claim if @broken.has(root) and @comparison.is_covered(root, @broken) {
-    are_complete(result, @comparison, root)
+    cover_wanted(result, @comparison, root, wanted)
   }
 
   claim if @comparison.is_covered(root, @broken) {
@@ -112,24 +163,26 @@ pub fn Breakage.findings(self, root: Pair, max_paths: MaxPaths) -> List<Finding>
 
   claim every finding in result { @gives(root, max_paths, finding) }
 
+  if not wanted.has_any_on(@comparison.side) { return [] }
   start = @broken.position(root) else return []
   search = @search(start)
   var findings = List<Finding>()
   for id, _ in search.visits_to {
     invariant if @comparison.is_covered(root, @broken) {
       every done, _ in search.visits_to {
-        _rest.has(done)
-          or (done < @nodes.size and every problem in @nodes[done].problems {
-            @is_reported(root, done, problem, findings)
-          })
+        _rest.has(done) or @are_reported(root, done, wanted, findings)
       }
     }
 
     invariant every finding in findings { @gives(root, max_paths, finding) }
+    invariant every finding in findings { wanted.has(change_of(finding)) }
 
-    if @nodes[id].problems.is_empty() { continue }
+    problems = @nodes[id].problems
+    if not problems.any(problem => @is_wanted(id, problem, wanted)) { continue }
     routes = @routes_to(search, start, id, max_paths)
-    added = @nodes[id].problems.map(problem => @finding(id, problem, routes))
+    added = problems.filter_map(problem => {
+      if @is_wanted(id, problem, wanted) { @finding(id, problem, routes) } else { none }
+    })
 
     prove every route in routes.listed {
       @comparison.follow(root, @steps(route)) == @broken.keys()[id]
@@ -152,56 +205,18 @@ pub fn Breakage.findings(self, root: Pair, max_paths: MaxPaths) -> List<Finding>
     findings.append(added)
   }
 
-  prove if @comparison.is_covered(root, @broken) { are_complete(findings, @comparison, root) } by {
-    prove every path: MessagePath {
-      every problem: Problem {
-        if @comparison.leads_to(root, path, problem) {
-          any finding in findings { finding.covers(@comparison, root, path, problem) }
-        }
-      }
-    } by {
-      problem_is_reported(self, search, start, root, findings, path, problem)
-    }
+  prove if @comparison.is_covered(root, @broken) {
+    cover_wanted(findings, @comparison, root, wanted)
+  } by {
+    visits_cover_wanted(self, search, start, root, wanted, findings)
   }
 
   findings
 }
 
-// Returns those of a message's findings that are on this side, as they'd be with another limit.
-pub fn Breakage.relisted(self, root: Pair, found: [Finding], max_paths: MaxPaths) -> List<Finding> {
-  claim every finding in result { finding.side == @comparison.side }
-  claim every finding in result {
-    @gives(root, max_paths, finding) and any other in found { is_same_change(finding, other) }
-  }
-
-  claim every other in found {
-    other.side != @comparison.side or any finding in result { is_same_change(finding, other) }
-  }
-
-  if not found.any(finding => finding.side == @comparison.side) { return [] }
-  start = @broken.position(root) else panic("a message with findings is broken")
-  search = @search(start)
-  var findings = List<Finding>(), routes = Map<NodeId, Routes>()
-  for at, finding in found {
-    invariant every id, known in routes {
-      search.visits_to.has(id) and identical(known, @routes_to(search, start, id, max_paths))
-    }
-
-    invariant every done in findings {
-      @gives(root, max_paths, done) and any other in found { is_same_change(done, other) }
-    }
-
-    invariant every other in found[..at] {
-      other.side != @comparison.side or any done in findings { is_same_change(done, other) }
-    }
-
-    if finding.side != @comparison.side { continue }
-    id = @broken.position(finding.pair) else panic("a pair with a problem is broken")
-    if not routes.has(id) { routes[id] = @routes_to(search, start, id, max_paths) }
-    findings.push(@finding(id, finding.problem, routes[id]))
-  }
-
-  findings
+// The change is only built if it has to be looked up.
+fn Breakage.is_wanted(self, id: NodeId, problem: Problem, wanted: Wanted) -> Bool {
+  wanted is :all or wanted.includes(:fault(@comparison.side, @broken.key_at(id), problem))
 }
 
 fn Breakage.finding(self, id: NodeId, problem: Problem, routes: Routes) -> Finding {

@@ -12,7 +12,7 @@ fn findings_in(types: Str, new_types: Str, max_paths: MaxPaths, is_hasty: Bool) 
   requests = Comparison(:request, published, proposed)
   var breakage = Breakage(requests, requests.broken_pairs([root]))
   if is_hasty { breakage.patience = 0 }
-  breakage.findings(root, max_paths)
+  breakage.findings(root, :all, max_paths)
 }
 
 // Returns a line of paths for each finding, after the type Leaf has changed.

@@ -15,6 +15,20 @@ spec fn Breakage.is_reported(
   }
 }
 
+spec fn Breakage.are_reported(
+  self,
+  root: Pair,
+  id: NodeId,
+  wanted: Wanted,
+  found: [Finding],
+) -> Bool {
+  id < @nodes.size and every problem in @nodes[id].problems {
+    if wanted.has(:fault(@comparison.side, @broken.keys()[id], problem)) {
+      @is_reported(root, id, problem, found)
+    }
+  }
+}
+
 spec fn Breakage.is_finding_at(self, root: Pair, id: NodeId, finding: Finding) -> Bool {
   @broken.keys().get(id) is some(pair)
     and finding.is_about(@comparison, root, pair)
@@ -56,31 +70,36 @@ proof fn routes_cover_finding(
   }
 }
 
-proof fn problem_is_reported(
+proof fn visits_cover_wanted(
   breakage: Breakage,
   search: Search,
   start: NodeId,
   root: Pair,
+  wanted: Wanted,
   found: [Finding],
-  path: MessagePath,
-  problem: Problem,
 ) {
   require breakage.is_whole_search(search, start), breakage.broken.keys().get(start) == root
   require breakage.comparison.is_covered(root, breakage.broken)
-  require every id, _ in search.visits_to {
-    id < breakage.nodes.size
-      and every each in breakage.nodes[id].problems { breakage.is_reported(root, id, each, found) }
-  }
+  require every id, _ in search.visits_to { breakage.are_reported(root, id, wanted, found) }
+  claim cover_wanted(found, breakage.comparison, root, wanted)
 
-  require breakage.comparison.leads_to(root, path, problem)
-  claim any finding in found { finding.covers(breakage.comparison, root, path, problem) }
-
-  if breakage.comparison.follow(root, path.steps) is some(pair) {
-    comparison.problem_breaks(breakage.comparison, pair, problem)
-    if breakage.broken.position(pair) is some(id) {
-      path_is_route(breakage, start, root, path.steps, id)
-      route_has_a_visit(breakage, search, start, breakage.route_along(start, path.steps), id)
-      prove breakage.is_reported(root, id, problem, found)
+  messages = breakage.comparison
+  prove every path: MessagePath {
+    every problem: Problem {
+      if messages.follow(root, path.steps) is some(pair)
+          and messages.has_problem(pair, problem)
+          and wanted.has(:fault(messages.side, pair, problem)) {
+        any finding in found { finding.covers(messages, root, path, problem) }
+      }
+    }
+  } by {
+    if messages.follow(root, path.steps) is some(end) {
+      comparison.problem_breaks(messages, end, problem)
+      if breakage.broken.position(end) is some(id) {
+        path_is_route(breakage, start, root, path.steps, id)
+        route_has_a_visit(breakage, search, start, breakage.route_along(start, path.steps), id)
+        prove breakage.is_reported(root, id, problem, found)
+      }
     }
   }
 }

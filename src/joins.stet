@@ -74,19 +74,18 @@ fn Breakage.try_next(
   }
 
   join = untried.waiting.pop(is_before) else panic("a route is waiting")
-  head = search.links_to(search.visits_to[join.node][join.nth])
-  tried = Tried {
-    number: untried.tried_count,
-    route: Frozen.of(head + join.known.route[join.at..]),
-  }
-
+  var links = search.links_to(search.visits_to[join.node][join.nth])
+  spec head = links
+  joins_at = links.size
+  links.extend(join.known.route[join.at..])
+  tried = Tried { number: untried.tried_count, route: Frozen.of(links) }
   untried.tried_count += 1
 
   // A route that joins this one in its repeated part would repeat that link too.
   repeated = repeated_part(tried.route)
   proof trying_loses_no_trail(self, search, start, join, head, tried.route, repeated, goal)
   search.offer(edit untried.waiting, join.known, join.at, join.node, join.nth + 1)
-  @offer_joins(search, start, edit untried.waiting, tried, repeated, head.size)
+  @offer_joins(search, start, edit untried.waiting, tried, repeated, joins_at)
   if repeated == 0 { return :trail(tried.route) }
   untried.has_skipped = true
   :skipped(tried.route.size)

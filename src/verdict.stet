@@ -4,16 +4,11 @@ part verdict_proofs
 import ./alarms
 import ./comparison { Comparison, MessagePath }
 import ./description { Description, Operation }
-import ./findings { Breakage, Finding, MaxPaths }
+import ./findings { Breakage, Change, Finding, MaxPaths, Wanted, change_of }
 import ./judge { Pair, Problem, Side }
 import ./meaning { Twins, is_same_service, is_well_formed, keeps_working }
 
 pub type Damage = removed | changed(List<Finding>)
-
-// Something that breaks old clients, whichever operations and paths lead to it.
-pub type Change = removal(operation: Text) | fault(Side, Pair, Problem)
-
-pub fn change_of(finding: Finding) -> Change { :fault(finding.side, finding.pair, finding.problem) }
 
 pub fn Damage.changes(self, operation: Text) -> List<Change> {
   claim every change: Change { result.has(change) == @has(operation, change) }
@@ -21,17 +16,6 @@ pub fn Damage.changes(self, operation: Text) -> List<Change> {
   match self {
     :removed => [:removal(operation)]
     :changed(found) => found.map(change_of)
-  }
-}
-
-// Whether the change breaks this operation, at any depth.
-pub spec fn Change.breaks(self, published: Description, proposed: Description, name: Text) -> Bool {
-  before = published.operations.get(name) else return false
-  after = proposed.operations.get(name) else return self == :removal(name)
-  :fault(side, pair, problem) = self else return false
-  Comparison(side, published, proposed).has_problem(pair, problem) and any path: MessagePath {
-    Comparison(side, published, proposed).follow(comparison.root(side, before, after), path.steps)
-      == pair
   }
 }
 
@@ -159,6 +143,44 @@ pub spec fn Damage.has_own_paths(
   every finding in found { has_own_paths(finding, published, proposed, name, max_paths) }
 }
 
+// The changes that a verdict is to have, by operation.
+pub type Scope = Map<Text, Wanted>
+
+pub spec fn is_in_scope(scope: Scope, name: Text, change: Change) -> Bool {
+  scope.get(name) is some(wanted) and wanted.has(change)
+}
+
+fn whole_scope(published: Description) -> Scope {
+  claim every name, _ in published.operations { result.get(name) is some(:all) }
+
+  var scope = Scope()
+  for name, _ in published.operations { scope[name] = :all }
+  scope
+}
+
+// Returns the changes in part of a verdict. It takes that, so that its findings are freed.
+pub fn scope_of(take affected: Map<Text, Damage>) -> Scope {
+  claim every name: Text {
+    every change: Change {
+      is_in_scope(result, name, change) == reports(old affected, name, change)
+    }
+  }
+
+  var scope = Scope()
+  for name, damage in affected {
+    invariant every done: Text {
+      every change: Change {
+        is_in_scope(scope, done, change)
+          == (not _rest.has(done) and reports(affected, done, change))
+      }
+    }
+
+    scope[name] = :only(Set.of(damage.changes(name)))
+  }
+
+  scope
+}
+
 // Returns the damage to each published operation that's affected, by name.
 pub fn check(
   published: Description,
@@ -182,52 +204,7 @@ pub fn check(
   claim is_exact(result, published, proposed)
   claim every name, damage in result { damage.has_own_paths(published, proposed, name, max_paths) }
 
-  requests = check_side(:request, published, proposed, max_paths)
-  responses = check_side(:response, published, proposed, max_paths)
-  prove every name, _ in published.operations {
-    if proposed.operations.has(name) and not requests.has(name) and not responses.has(name) {
-      keeps_working(published, proposed, name)
-    }
-  } by {
-    safe_sides_keep_working(published, proposed, name)
-  }
-
-  var affected = Map<Text, Damage>()
-  for name, _ in published.operations {
-    invariant every done, _ in published.operations {
-      _rest.has(done) or affected.has(done) or keeps_working(published, proposed, done)
-    }
-
-    invariant every done, _ in published.operations {
-      _rest.has(done)
-        or affected.has(done)
-        or (proposed.operations.has(done) and not requests.has(done) and not responses.has(done))
-    }
-
-    invariant every done, damage in affected { damage.is_right(published, proposed, done) }
-    invariant every done, damage in affected {
-      damage.is_full(published, proposed, done, max_paths)
-    }
-
-    invariant every done, damage in affected {
-      damage.has_own_paths(published, proposed, done, max_paths)
-    }
-
-    if not proposed.operations.has(name) {
-      affected[name] = :removed
-    } else if requests.has(name) or responses.has(name) {
-      found = (requests.get(name) else []) + (responses.get(name) else [])
-      proof sides_add_up(
-        published,
-        proposed,
-        name,
-        requests.get(name) else [],
-        responses.get(name) else [],
-      )
-      affected[name] = :changed(found)
-    }
-  }
-
+  affected = check_within(whole_scope(published), published, proposed, max_paths)
   prove if is_well_formed(published.shapes) and is_well_formed(proposed.shapes) {
     every name, damage in affected { damage.is_real(published, proposed, name) }
   } by {
@@ -236,23 +213,94 @@ pub fn check(
     }
   }
 
-  prove every name: Text {
+  affected
+}
+
+// Returns the part of `check`'s verdict that's in scope, without looking for paths to the rest.
+pub fn check_within(
+  scope: Scope,
+  published: Description,
+  proposed: Description,
+  max_paths: MaxPaths,
+) -> Map<Text, Damage> {
+  claim every twins: Set<Twins> {
+    if is_same_service(published, proposed, twins) { result.is_empty() }
+  }
+
+  claim every name, _ in published.operations {
+    if scope.get(name) is some(:all) {
+      if result.get(name) is some(damage) {
+        damage.is_right(published, proposed, name)
+      } else {
+        keeps_working(published, proposed, name)
+      }
+    }
+  }
+
+  claim every name: Text {
     every change: Change {
-      reports(affected, name, change) == change.breaks(published, proposed, name)
+      reports(result, name, change)
+        == (change.breaks(published, proposed, name) and is_in_scope(scope, name, change))
     }
+  }
+
+  claim every name, damage in result {
+    damage is not :changed([]) and damage.is_full(published, proposed, name, max_paths)
+  }
+
+  claim every name, damage in result { damage.has_own_paths(published, proposed, name, max_paths) }
+
+  var requests = check_side(scope, :request, published, proposed, max_paths)
+  var responses = check_side(scope, :response, published, proposed, max_paths)
+  spec all_requests = requests
+  spec all_responses = responses
+  var affected = Map<Text, Damage>()
+  for name, _ in published.operations {
+    invariant every later: Text {
+      if _rest.has(later) {
+        requests.get(later) == all_requests.get(later)
+          and responses.get(later) == all_responses.get(later)
+          and not affected.has(later)
+      }
+    }
+
+    invariant every done, _ in affected { published.operations.has(done) }
+    invariant every done, _ in published.operations {
+      _rest.has(done)
+        or is_joined(affected.get(done), all_requests, all_responses, scope, proposed, done)
+    }
+
+    if proposed.operations.has(name) {
+      // The findings are moved, since a copy would double the memory that they take.
+      var found = requests.swap_remove(name) else []
+      found.append(responses.swap_remove(name) else [])
+      if not found.is_empty() { affected[name] = :changed(found) }
+    } else if scope.get(name) is some(wanted) and wanted.includes(:removal(name)) {
+      affected[name] = :removed
+    }
+  }
+
+  prove every name, _ in published.operations {
+    is_verdict_on(affected.get(name), scope, published, proposed, name, max_paths)
   } by {
-    if affected.get(name) is some(damage) {
-      right_damage_has_each_change(damage, published, proposed, name, change)
-    } else if published.operations.has(name) {
-      no_findings_means_no_change(published, proposed, name, change)
-    }
+    sides_add_up(
+      affected.get(name),
+      all_requests,
+      all_responses,
+      scope,
+      published,
+      proposed,
+      name,
+      max_paths,
+    )
   }
 
   affected
 }
 
-// Returns the findings for each operation that's broken on this side.
+// Returns the findings that are in scope, for each operation that has any on this side.
 fn check_side(
+  scope: Scope,
   side: Side,
   published: Description,
   proposed: Description,
@@ -262,25 +310,8 @@ fn check_side(
     if is_same_service(published, proposed, twins) { result.is_empty() }
   }
 
-  claim every name, operation in published.operations {
-    if proposed.operations.get(name) is some(revised) and not result.has(name) {
-      Comparison(side, published, proposed).is_safe(comparison.root(side, operation, revised))
-    }
-  }
-
-  claim every _, found in result { found.size > 0 }
-  claim every name, operation in published.operations {
-    if proposed.operations.get(name) is some(revised) {
-      are_right(
-        result.get(name) else [],
-        Comparison(side, published, proposed),
-        comparison.root(side, operation, revised),
-      )
-    }
-  }
-
-  claim every name, found in result {
-    Damage.changed(found).is_full(published, proposed, name, max_paths)
+  claim every name, _ in published.operations {
+    is_side_of(result.get(name) else [], scope, side, published, proposed, name, max_paths)
   }
 
   claim every name, found in result {
@@ -299,37 +330,32 @@ fn check_side(
   }
 
   prove every _, root in roots { messages.is_covered(root, broken) }
-  prove every _, root in roots { broken.has(root) or are_right([], messages, root) } by {
+  prove every _, root in roots {
+    broken.has(root) or findings.are_complete([], messages, root)
+  } by {
     unbroken_needs_no_findings(messages, root, broken)
   }
 
   var found = Map<Text, List<Finding>>()
   for name, root in roots {
-    invariant every done, top in roots {
-      _rest.has(done) or found.has(done) or not breakage.broken.has(top)
-    }
-
     invariant found.is_empty() or any _, top in roots { breakage.broken.has(top) }
-
-    invariant every done, listed in found {
-      roots.get(done) is some(top) and listed.size > 0 and are_right(listed, messages, top)
-    }
-
-    invariant every done, listed in found {
-      roots.get(done) is some(top) and every finding in listed {
-        finding.side == side and finding.is_full(messages, top, max_paths)
-      }
+    invariant every done, _ in found { not _rest.has(done) }
+    invariant every done, _ in roots {
+      _rest.has(done)
+        or is_side_of(found.get(done) else [], scope, side, published, proposed, done, max_paths)
     }
 
     invariant every done, listed in found {
       every finding in listed { has_own_paths(finding, published, proposed, done, max_paths) }
     }
 
-    if breakage.broken.has(root) {
-      listed = breakage.findings(root, max_paths)
-      prove messages.is_broken(root) and are_right(listed, messages, root)
-      found[name] = listed
-    }
+    if not breakage.broken.has(root) { continue }
+    wanted = scope.get(name) else continue
+    listed = breakage.findings(root, wanted, max_paths)
+    prove messages.is_broken(root) and are_right(listed, wanted, messages, root)
+    prove every finding in listed { has_own_paths(finding, published, proposed, name, max_paths) }
+    prove is_side_of(listed, scope, side, published, proposed, name, max_paths)
+    if not listed.is_empty() { found[name] = listed }
   }
 
   found
@@ -375,59 +401,4 @@ fn breakage_of(messages: Comparison, roots: Map<Text, Pair>) -> Breakage {
   claim identical(result.comparison, messages)
 
   Breakage(messages, messages.broken_pairs(roots.values()))
-}
-
-pub spec fn have_same_changes(first: Damage, second: Damage, name: Text) -> Bool {
-  (first is :removed) == (second is :removed)
-    and (first is :changed([])) == (second is :changed([]))
-    and every change: Change { first.has(name, change) == second.has(name, change) }
-}
-
-// Returns some of a verdict's findings as `check` gives them with this limit, without looking for
-// paths to any others.
-pub fn relisted(
-  affected: Map<Text, Damage>,
-  published: Description,
-  proposed: Description,
-  max_paths: MaxPaths,
-) -> Map<Text, Damage> {
-  claim every name: Text { result.has(name) == affected.has(name) }
-
-  claim every name, damage in result {
-    damage.has_own_paths(published, proposed, name, max_paths)
-      and affected.get(name) is some(before)
-      and have_same_changes(damage, before, name)
-  }
-
-  request_roots = roots_of(:request, published, proposed)
-  response_roots = roots_of(:response, published, proposed)
-  requests = breakage_of(Comparison(:request, published, proposed), request_roots)
-  responses = breakage_of(Comparison(:response, published, proposed), response_roots)
-  var listed = Map<Text, Damage>()
-  for name, damage in affected {
-    invariant every done: Text {
-      listed.has(done) == (affected.has(done) and not _rest.has(done))
-    }
-
-    invariant every done, after in listed {
-      after.has_own_paths(published, proposed, done, max_paths)
-        and affected.get(done) is some(before)
-        and have_same_changes(after, before, done)
-    }
-
-    :changed(found) = damage else {
-      listed[name] = damage
-      continue
-    }
-
-    sent = requests.relisted(request_roots[name], found, max_paths)
-    received = responses.relisted(response_roots[name], found, max_paths)
-    prove every finding in sent { has_own_paths(finding, published, proposed, name, max_paths) }
-    prove every finding in received { has_own_paths(finding, published, proposed, name, max_paths) }
-    both = sent + received
-    proof findings_keep_changes(both, found, name)
-    listed[name] = :changed(both)
-  }
-
-  listed
 }

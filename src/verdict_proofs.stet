@@ -1,50 +1,148 @@
 // Why an operation's findings are right, given that each side's are.
 part of verdict
 
-spec fn are_right(found: [Finding], messages: Comparison, root: Pair) -> Bool {
-  (every finding in found { finding.is_true(messages, root) })
-    and findings.are_complete(found, messages, root)
+// Whether the findings are all true and wanted, and leave out no change that's wanted.
+spec fn are_right(found: [Finding], wanted: Wanted, messages: Comparison, root: Pair) -> Bool {
+  (every finding in found {
+    finding.is_true(messages, root) and wanted.has(change_of(finding))
+  }) and findings.cover_wanted(found, messages, root, wanted)
+}
+
+// All that's known of one side's findings in an operation, unless that was removed.
+spec fn is_side_of(
+  found: [Finding],
+  scope: Scope,
+  side: Side,
+  published: Description,
+  proposed: Description,
+  name: Text,
+  max_paths: MaxPaths,
+) -> Bool {
+  before = published.operations.get(name) else return true
+  after = proposed.operations.get(name) else return true
+  wanted = scope.get(name) else return found.size == 0
+  messages = Comparison(side, published, proposed)
+  root = comparison.root(side, before, after)
+  are_right(found, wanted, messages, root)
+    and (if wanted is :all and found.size == 0 { messages.is_safe(root) })
+    and every finding in found { finding.is_full(messages, root, max_paths) }
+}
+
+// Whether an operation's damage is its removal, or else its request's findings and its response's.
+spec fn is_joined(
+  damage: Damage?,
+  requests: Map<Text, List<Finding>>,
+  responses: Map<Text, List<Finding>>,
+  scope: Scope,
+  proposed: Description,
+  name: Text,
+) -> Bool {
+  found = (requests.get(name) else []) + (responses.get(name) else [])
+  match damage {
+    some(:removed) => not proposed.operations.has(name) and is_in_scope(scope, name, :removal(name))
+    some(:changed(both)) => proposed.operations.has(name) and both == found and found.size > 0
+    none => if proposed.operations.has(name) {
+      found.size == 0
+    } else {
+      not is_in_scope(scope, name, :removal(name))
+    }
+  }
+}
+
+// What `check_within` claims of each published operation.
+spec fn is_verdict_on(
+  damage: Damage?,
+  scope: Scope,
+  published: Description,
+  proposed: Description,
+  name: Text,
+  max_paths: MaxPaths,
+) -> Bool {
+  (every change: Change {
+    (damage is some(harm) and harm.has(name, change))
+      == (change.breaks(published, proposed, name) and is_in_scope(scope, name, change))
+  })
+    and if damage is some(harm) {
+      harm.is_full(published, proposed, name, max_paths)
+        and (if scope.get(name) is some(:all) { harm.is_right(published, proposed, name) })
+    } else {
+      if scope.get(name) is some(:all) { keeps_working(published, proposed, name) }
+    }
 }
 
 proof fn unbroken_needs_no_findings(messages: Comparison, root: Pair, broken: Set<Pair>) {
   require messages.is_covered(root, broken), not broken.has(root)
-  claim are_right([], messages, root)
+  claim findings.are_complete([], messages, root)
 }
 
 proof fn sides_add_up(
+  damage: Damage?,
+  requests: Map<Text, List<Finding>>,
+  responses: Map<Text, List<Finding>>,
+  scope: Scope,
   published: Description,
   proposed: Description,
   name: Text,
-  requests: [Finding],
-  responses: [Finding],
+  max_paths: MaxPaths,
 ) {
-  require published.operations.get(name) is some(before)
-    and proposed.operations.get(name) is some(after)
-    and are_right(
-      requests,
-      Comparison(:request, published, proposed),
-      comparison.root(:request, before, after),
-    )
-    and are_right(
-      responses,
-      Comparison(:response, published, proposed),
-      comparison.root(:response, before, after),
-    )
-  claim published.operations.get(name) is some(before)
-    and proposed.operations.get(name) is some(after)
-    and (every finding in requests + responses {
-      finding.is_true(
-        Comparison(finding.side, published, proposed),
-        comparison.root(finding.side, before, after),
-      )
-    })
-    and every side: Side {
-      findings.are_complete(
-        requests + responses,
-        Comparison(side, published, proposed),
-        comparison.root(side, before, after),
-      )
+  require published.operations.has(name),
+    is_joined(damage, requests, responses, scope, proposed, name)
+  require is_side_of(
+    requests.get(name) else [],
+    scope,
+    :request,
+    published,
+    proposed,
+    name,
+    max_paths,
+  )
+  require is_side_of(
+    responses.get(name) else [],
+    scope,
+    :response,
+    published,
+    proposed,
+    name,
+    max_paths,
+  )
+  claim is_verdict_on(damage, scope, published, proposed, name, max_paths)
+
+  if proposed.operations.has(name) {
+    sent = requests.get(name) else []
+    received = responses.get(name) else []
+    side_has_each_change(sent, scope, :request, published, proposed, name, max_paths)
+    side_has_each_change(received, scope, :response, published, proposed, name, max_paths)
+    if scope.get(name) is some(:all) and damage is none {
+      safe_sides_keep_working(published, proposed, name)
     }
+  }
+}
+
+proof fn side_has_each_change(
+  found: [Finding],
+  scope: Scope,
+  side: Side,
+  published: Description,
+  proposed: Description,
+  name: Text,
+  max_paths: MaxPaths,
+) {
+  require published.operations.has(name), proposed.operations.has(name)
+  require is_side_of(found, scope, side, published, proposed, name, max_paths)
+  claim every finding in found {
+    finding.side == side
+      and change_of(finding).breaks(published, proposed, name)
+      and is_in_scope(scope, name, change_of(finding))
+  }
+
+  claim every change: Change {
+    if change is :fault(at, _, _)
+        and at == side
+        and change.breaks(published, proposed, name)
+        and is_in_scope(scope, name, change) {
+      any finding in found { change_of(finding) == change }
+    }
+  }
 }
 
 proof fn safe_sides_keep_working(published: Description, proposed: Description, name: Text) {
@@ -106,51 +204,4 @@ proof fn right_damage_is_real(
       found[0].problem,
     )
   }
-}
-
-proof fn right_damage_has_each_change(
-  damage: Damage,
-  published: Description,
-  proposed: Description,
-  name: Text,
-  change: Change,
-) {
-  require damage.is_right(published, proposed, name)
-  claim damage.has(name, change) == change.breaks(published, proposed, name)
-
-  if damage is :changed(found)
-      and change is :fault(side, pair, problem)
-      and published.operations.get(name) is some(before)
-      and proposed.operations.get(name) is some(after) {
-    prove every finding in found {
-      if change_of(finding) == change { change.breaks(published, proposed, name) }
-    }
-  }
-}
-
-proof fn no_findings_means_no_change(
-  published: Description,
-  proposed: Description,
-  name: Text,
-  change: Change,
-) {
-  require published.operations.get(name) is some(before)
-    and proposed.operations.get(name) is some(after)
-    and every side: Side {
-      are_right([], Comparison(side, published, proposed), comparison.root(side, before, after))
-    }
-
-  claim not change.breaks(published, proposed, name)
-}
-
-proof fn findings_keep_changes(first: List<Finding>, second: List<Finding>, name: Text) {
-  require every finding in first {
-    any other in second { findings.is_same_change(finding, other) }
-  }
-
-  require every other in second {
-    any finding in first { findings.is_same_change(finding, other) }
-  }
-
-  claim have_same_changes(:changed(first), :changed(second), name)
 }
