@@ -5,7 +5,7 @@ part acceptance_proofs
 
 import ./changes { Wording }
 import ./description { Description }
-import ./findings { Change, MaxPaths, change_of }
+import ./findings { Change, MaxPaths, change_of, fewest_paths }
 import ./report
 import ./verdict { Damage, reports }
 
@@ -157,10 +157,10 @@ pub fn check(
   }
 
   // Lines don't depend on paths, and only the findings that are left will show any.
-  affected = verdict.check(published, proposed, 1)
+  affected = verdict.check(published, proposed, fewest_paths)
   matches = match_lines(lines, affected, published, proposed)
   var left = without(affected, matches.accepted)
-  if max_paths > 1 and not left.is_empty() {
+  if max_paths > fewest_paths and not left.is_empty() {
     left = verdict.check_within(verdict.scope_of(left), published, proposed, max_paths)
   }
 

@@ -9,7 +9,7 @@ pub proof fn whole_list_is_needed(
   lines: [Line],
 ) {
   claim if Wording(published, proposed) returns wording
-      and verdict.check(published, proposed, 1) returns affected
+      and verdict.check(published, proposed, fewest_paths) returns affected
       and changes.operations_by_line(affected, wording) returns listed
       and check(published, proposed, max_paths, lines) returns outcome
       and (every line in lines { listed.has(line.text) }) {
@@ -19,7 +19,7 @@ pub proof fn whole_list_is_needed(
   }
 
   if Wording(published, proposed) returns wording
-      and verdict.check(published, proposed, 1) returns affected
+      and verdict.check(published, proposed, fewest_paths) returns affected
       and changes.operations_by_line(affected, wording) returns listed {
     prove every text, names in listed { changes.is_line_in(text, names[0], affected, wording) }
     prove every name: Text {

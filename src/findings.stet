@@ -16,6 +16,9 @@ import ./judge { Pair, Problem, Side, Step }
 
 pub type MaxPaths = Int where it >= 1
 
+// The limit to use when no paths will be shown. A finding always has its shortest one.
+pub const fewest_paths: MaxPaths = 1
+
 // Each path leads from the top of the message to `pair`, which has the problem.
 pub data Finding {
   side: Side,

@@ -7,7 +7,7 @@ import scan
 import ./acceptance { Line, Outcome }
 import ./changes { Wording }
 import ./description { Description }
-import ./findings { MaxPaths }
+import ./findings { MaxPaths, fewest_paths }
 import ./meaning
 import ./report
 import ./resolve
@@ -31,11 +31,11 @@ Options is cli.Cli {
   accept as "--accept FILE"
 }
 
-// The list of changes shows no paths, so it asks for as few as it can.
+// The list of changes shows no paths.
 fn Options.paths_needed(self) -> MaxPaths {
   claim @changes or result == @max_paths
 
-  if @changes { 1 } else { @max_paths }
+  if @changes { fewest_paths } else { @max_paths }
 }
 
 const compatible: u8 = 0
