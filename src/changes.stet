@@ -1,6 +1,6 @@
 // Gives each change one line, which is the same in every operation that it breaks. Users keep these
 // lines in files to accept changes, so no two changes may share one, and their wording has to last.
-import ./description { Description, ShapeId }
+import ./description { Description }
 import ./findings { Change }
 import ./judge { Pair, Problem, Side }
 import ./places { Places }
@@ -17,8 +17,8 @@ pub fn Wording.line(self, change: Change) -> Text {
   claim result.starts_with("type ") or result.starts_with("operation ")
 
   :fault(side, pair, problem) = change else return @short_line(change)
-  was = @published.text(published_shape(side, pair)) + report.field_suffix(problem)
-  now = @proposed.text(proposed_shape(side, pair)) + report.field_suffix(problem)
+  was = @published_place(side, pair, problem)
+  now = @proposed_place(side, pair, problem)
   fault_line(if was == now { was } else { "{was}, now {now}" }, side, problem)
 }
 
@@ -28,10 +28,7 @@ pub fn Wording.short_line(self, change: Change) -> Text {
 
   match change {
     :removal(operation) => "operation {report.spelled(operation)}: {report.removal}"
-    :fault(side, pair, problem) => {
-      was = @published.text(published_shape(side, pair)) + report.field_suffix(problem)
-      fault_line(was, side, problem)
-    }
+    :fault(side, pair, problem) => fault_line(@published_place(side, pair, problem), side, problem)
   }
 }
 
@@ -39,12 +36,14 @@ fn fault_line(place: Str, side: Side, problem: Problem) -> Text {
   "{place} ({side.name}): {report.change(side, problem)}"
 }
 
-fn published_shape(side: Side, pair: Pair) -> ShapeId {
-  if side is :request { pair.sent } else { pair.read }
+fn Wording.published_place(self, side: Side, pair: Pair, problem: Problem) -> Text {
+  shape = if side is :request { pair.sent } else { pair.read }
+  @published.text(shape) + report.field_suffix(problem)
 }
 
-fn proposed_shape(side: Side, pair: Pair) -> ShapeId {
-  if side is :request { pair.read } else { pair.sent }
+fn Wording.proposed_place(self, side: Side, pair: Pair, problem: Problem) -> Text {
+  shape = if side is :request { pair.read } else { pair.sent }
+  @proposed.text(shape) + report.field_suffix(problem)
 }
 
 // Returns what `--changes` prints.
