@@ -1,19 +1,7 @@
 import random
 import tasks
 import ./resolve
-
-test "only spaces, tabs, CR before LF and a first byte-order mark are dropped from a line" {
-  contents = "\u{feff} a\t\r\n\n \t# note\nb # c\n\u{c}d\u{a0}\n\u{feff}e\nf\r\r\ng\rh\ni\r"
-  expect read(contents).map(line => (line.number, copy line.text)) == [
-    (1, "a"),
-    (4, "b # c"),
-    (5, "\u{c}d\u{a0}"),
-    (6, "\u{feff}e"),
-    (7, "f\r"),
-    (8, "g\rh"),
-    (9, "i\r"),
-  ]
-}
+import ./report
 
 // These look like parts of a line, or like what's dropped from one.
 const awkward_names: List<Text> = [
@@ -45,7 +33,7 @@ fn expect_own_lines(name: Str) {
   proposed = named_everywhere(name, "boolean")
   saved = changes.list(verdict.check(published, proposed, 1), Wording(published, proposed))
   for file in [saved, saved.replace("\ntype", "\nonly in {report.spelled(name)}: type")] {
-    lines = read(file)
+    lines = accepted_file.read(file)
     expect lines.size == 3
 
     // Once the type is renamed, its two lines are short ones.
@@ -92,7 +80,7 @@ fn with_ids(id: Str, buyer: Str, seller: Str) -> (Description, Description) {
 // Returns the changes that are left, as their operations and lines, and the stale lines' numbers.
 fn left_by(release: (Description, Description), file: [Text]) -> (List<Text>, List<Int>) {
   (published, proposed) = release
-  outcome = check(published, proposed, 1, read(file.join("\n")))
+  outcome = check(published, proposed, 1, accepted_file.read(file.join("\n")))
   wording = Wording(published, proposed)
   var left = List<Text>()
   for name, damage in outcome.left {
@@ -173,7 +161,7 @@ test "accepting a change to every type takes no more memory than listing them" {
   omitted = each(0, 1)
   outcome = tasks.isolated(limits: tasks.Limits { memory: 100 << 20 }, () => {
     saved = changes.list(verdict.check(published, proposed, 1), Wording(published, proposed))
-    check(published, proposed, 20, read(saved)[omitted..])
+    check(published, proposed, 20, accepted_file.read(saved)[omitted..])
   })
 
   expect outcome.accepted_count == 100 and outcome.left.size == 100 * omitted
@@ -203,7 +191,7 @@ test "an accepted change costs nothing for its paths, and those left keep all of
   published = resolve.read(text.replace("V", "text"))
   proposed = resolve.read(text.replace("V", "integer").replace("T", each("T", "Renamed")))
   outcome = tasks.isolated(limits: tasks.Limits { cpu: :total(1s), memory: 1 << 24 }, () => {
-    check(published, proposed, Int.max_value(), read(file.join("\n")))
+    check(published, proposed, Int.max_value(), accepted_file.read(file.join("\n")))
   })
 
   found = if outcome.left.get("put") is some(:changed(kept)) { kept } else { [] }

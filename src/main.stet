@@ -4,13 +4,15 @@
 import cli
 import io
 import scan
-import ./acceptance { Line, Outcome }
+import ./acceptance { Outcome }
+import ./accepted_file { Line }
 import ./changes { Wording }
 import ./description { Description }
 import ./findings { MaxPaths, fewest_paths }
 import ./meaning
 import ./report
 import ./resolve
+import ./sign_off
 import ./verdict
 
 // Reports the changes in PROPOSED that would break clients written for PUBLISHED.
@@ -71,12 +73,12 @@ fn load(file: cli.File) -> Description {
 fn load_accepted(file: cli.File) -> List<Line> {
   claim if succeeds {
     any io.read_text(path, _) returned contents {
-      path == file.path() and result == acceptance.read(contents)
+      path == file.path() and result == accepted_file.read(contents)
     }
   }
 
   text = io.read_text(file.path()) catch e { fail Trouble { message: "{e.unquoted()}" } }
-  acceptance.read(text)
+  accepted_file.read(text)
 }
 
 fn compare(options: Options, published: Description, proposed: Description) -> Outcome {
@@ -85,7 +87,7 @@ fn compare(options: Options, published: Description, proposed: Description) -> O
     if options.accept is [file] {
       any load_accepted(named) returned lines {
         named == file
-          and result.left.is_empty() == acceptance.signs_off_all(published, proposed, lines)
+          and result.left.is_empty() == sign_off.signs_off_all(published, proposed, lines)
       }
     } else {
       result.left.is_empty() == meaning.breaks_nothing(published, proposed)
@@ -128,8 +130,7 @@ fn run(options: Options) -> u8 {
           and if options.accept is [file] {
             any load_accepted(third) returned lines {
               third == file
-                and result
-                  == if acceptance.signs_off_all(published, proposed, lines) { 0 } else { 1 }
+                and result == if sign_off.signs_off_all(published, proposed, lines) { 0 } else { 1 }
             }
           } else {
             result == if meaning.breaks_nothing(published, proposed) { 0 } else { 1 }

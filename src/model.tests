@@ -3,6 +3,7 @@
 import random { Rng }
 import scan
 import ./acceptance { Outcome }
+import ./accepted_file
 import ./changes { Wording }
 import ./description { Description }
 import ./findings { Finding }
@@ -633,7 +634,7 @@ fn release_of(edit rng: Rng, before: Layout, after: Layout) -> Release {
 }
 
 fn Release.accepting(self, file: Str) -> Outcome {
-  acceptance.check(@published, @proposed, 20, acceptance.read(file))
+  acceptance.check(@published, @proposed, 20, accepted_file.read(file))
 }
 
 fn Release.list(self, file: Str = "") -> Text {
