@@ -51,32 +51,7 @@ pub fn check(
     left = verdict.check_within(verdict.scope_of(left), published, proposed, max_paths)
   }
 
-  prove every name: Text {
-    every change: Change {
-      reports(left, name, change)
-        == (change.breaks(published, proposed, name)
-          and not accepts(lines, change, name, published, proposed))
-    }
-  }
-
-  prove every name, damage in left { reports(left, name, first_change(damage, name)) }
-  prove every name, rest in left { rest.has_own_paths(published, proposed, name, max_paths) }
-
-  prove every name, rest in left {
-    if verdict.check(published, proposed, max_paths) returns plain {
-      plain.get(name) is some(damage) and is_part_of(rest, damage)
-    }
-  } by {
-    if verdict.check(published, proposed, max_paths) returns plain {
-      prove reports(plain, name, first_change(rest, name))
-      prove every change: Change {
-        if reports(left, name, change) { reports(plain, name, change) }
-      }
-
-      own_paths_make_a_part(rest, plain[name], published, proposed, name, max_paths)
-    }
-  }
-
+  proof left_is_as_reported(left, published, proposed, max_paths, lines)
   Outcome {
     left,
     accepted_count: matches.accepted.size,
