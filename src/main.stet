@@ -1,44 +1,19 @@
 // breakcheck PUBLISHED PROPOSED
 //
-// The command reads the files and prints the report. No other module uses a port.
+// The command reads the files and prints the report. Only it and command_line.stet use ports.
 import cli
 import io
 import scan
 import ./acceptance { Outcome }
 import ./accepted_file { Line }
 import ./changes { Wording }
+import ./command_line { Options }
 import ./description { Description }
-import ./findings { MaxPaths, fewest_paths }
 import ./meaning
 import ./report
 import ./resolve
 import ./sign_off
 import ./verdict
-
-// Reports the changes in PROPOSED that would break clients written for PUBLISHED.
-// Exits with 0 if there are none, 1 if there are some, and 2 if it couldn't tell.
-data Options {
-  published: cli.File,       // the description that clients rely on today
-  proposed: cli.File,        // the description of the next release
-  max_paths: MaxPaths = 20,  // list at most N paths to each change in a message
-  changes: Bool,             // list each change once, in place of the report
-  accept: List<cli.File>,    // let the changes pass that FILE lists, in lines from --changes
-}
-
-Options is cli.Cli {
-  published as "PUBLISHED",
-  proposed as "PROPOSED",
-  max_paths as "--max-paths N",
-  changes as "--changes",
-  accept as "--accept FILE"
-}
-
-// The list of changes shows no paths.
-fn Options.paths_needed(self) -> MaxPaths {
-  claim @changes or result == @max_paths
-
-  if @changes { fewest_paths } else { @max_paths }
-}
 
 const compatible: u8 = 0
 const breaking: u8 = 1
@@ -84,7 +59,7 @@ fn load_accepted(file: cli.File) -> List<Line> {
 fn compare(options: Options, published: Description, proposed: Description) -> Outcome {
   proved require meaning.is_well_formed(published.shapes), meaning.is_well_formed(proposed.shapes)
   claim if succeeds {
-    if options.accept is [file] {
+    if options.accept is some(file) {
       any load_accepted(named) returned lines {
         named == file
           and result.left.is_empty() == sign_off.signs_off_all(published, proposed, lines)
@@ -95,7 +70,7 @@ fn compare(options: Options, published: Description, proposed: Description) -> O
   }
 
   claim if succeeds {
-    if options.accept is [file] {
+    if options.accept is some(file) {
       any load_accepted(named) returned lines {
         named == file
           and identical(
@@ -109,7 +84,7 @@ fn compare(options: Options, published: Description, proposed: Description) -> O
     }
   }
 
-  [file] = options.accept
+  file = options.accept
     else return Outcome { left: verdict.check(published, proposed, options.paths_needed()) }
   outcome = acceptance.check(published, proposed, options.paths_needed(), load_accepted(file))
   for number in outcome.stale_lines {
@@ -127,7 +102,7 @@ fn run(options: Options) -> u8 {
       any load(second) returned proposed {
         first == options.published
           and second == options.proposed
-          and if options.accept is [file] {
+          and if options.accept is some(file) {
             any load_accepted(third) returned lines {
               third == file
                 and result == if sign_off.signs_off_all(published, proposed, lines) { 0 } else { 1 }
@@ -136,13 +111,6 @@ fn run(options: Options) -> u8 {
             result == if meaning.breaks_nothing(published, proposed) { 0 } else { 1 }
           }
       }
-    }
-  }
-
-  // Nor is there one without each file of accepted changes that was named.
-  claim if succeeds {
-    every file in options.accept {
-      any load_accepted(named) returned _ { named == file }
     }
   }
 
@@ -172,7 +140,6 @@ fn run(options: Options) -> u8 {
     }
   }
 
-  if options.accept.size > 1 { fail Trouble { message: "--accept takes one file" } }
   published = load(options.published)
   proposed = load(options.proposed)
   outcome = compare(options, published, proposed)
@@ -190,21 +157,23 @@ fn run(options: Options) -> u8 {
 }
 
 fn main() -> u8 {
-  claim after cli.read(_, _, _, _, _) returned _ { run called }
-  claim before run(given) { last cli.read<Options> returned chosen and given == chosen }
+  claim after command_line.read() returned :compare(_) { run called }
+  claim before run(given) {
+    last command_line.read returned :compare(chosen) and given == chosen
+  }
+
+  claim every command_line.read() returned command {
+    if command is :exit(code) { result == code }
+  }
+
   claim every run(_) returned code { result == code }
   claim if run failed _ { result == 2 }
 
-  options = cli.read<Options>("breakcheck", prints_help: false) catch e {
-    if e.reason is not :help { return cli.report(e) }
-
-    // --accept is a list only so that a second one is noticed, and refused.
-    for line in e.help { Console.print("{line}".trim_suffix(" (can be repeated)")) }
-    return 0
-  }
-
-  run(options) catch e {
-    io.print_error("breakcheck: {e.message}")
-    trouble
+  match command_line.read() {
+    :exit(code) => code
+    :compare(options) => run(options) catch e {
+      io.print_error("breakcheck: {e.message}")
+      trouble
+    }
   }
 }
