@@ -274,6 +274,7 @@ pub fn check_within(
       // The findings are moved, since a copy would double the memory that they take.
       var found = requests.swap_remove(name) else []
       found.append(responses.swap_remove(name) else [])
+      found.shrink_to_fit()
       if not found.is_empty() { affected[name] = :changed(found) }
     } else if scope.get(name) is some(wanted) and wanted.includes(:removal(name)) {
       affected[name] = :removed
