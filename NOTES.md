@@ -19,18 +19,17 @@ None.
 6. Accepting one change never hides another. An operation passes only if each change that breaks it,
    at any depth, has a line for exactly that change and direction, which applies to that operation.
    Each finding that's left is just as the plain report gives it, with the same paths.
-7. A file that has each change's full line makes the release pass, whatever else it has. So accepting
-   everything that `--changes` lists makes it pass, and leaving any one change out of that list makes
-   it fail.
-8. If a release passes, and none of my lines has a `, now` part, it still passes after I rename a type
-   in the proposed description.
+7. A file that has each change's full line makes the release pass, whatever else it has. So
+   accepting everything that `--changes` lists makes it pass, and leaving any one change out of that
+   list makes it fail.
+8. If a release passes, and none of my lines has a `, now` part, it still passes after I rename a
+   type in the proposed description.
 9. If I name a file of accepted changes, it's read, or the run is refused.
 
 ## Other rules
 These are the rules that neither SPEC.md nor README.md gives.
 
 ### Reading a description
-- Descriptions are in the checker's own language. It doesn't read OpenAPI or Protocol Buffers.
 - A description is refused if it has no operations, since an empty published file would pass any
   release. It's also refused for a name that's declared twice or not at all, limits that allow
   nothing, a choice with no cases, or a type that always contains itself, even in an unused type.
@@ -54,10 +53,11 @@ These are the rules that neither SPEC.md nor README.md gives.
 - Of two `--max-paths`, the last counts.
 
 ### Accepting changes
-- When several fields move from one named type to the same new one, that's one change, with one line.
+- When several fields move from one named type to the same new one, that's one change, with one
+  line.
 - A short line that fits several changes still does when other lines accept all but one of them.
 - In a file of accepted changes, only LF ends a line, and a `#` later in a line is part of it. An
   empty file is valid, and accepts nothing.
 - A name is only printed in quotes if it needs them, so `only in "ping": ` accepts nothing.
-- Each copy of a stale line gets its own warning. Warnings come in the file's order, before the report
-  or the list, and there are none if a file is refused.
+- Each copy of a stale line gets its own warning. Warnings come in the file's order, before the
+  report or the list, and there are none if a file is refused.

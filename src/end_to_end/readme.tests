@@ -2,6 +2,7 @@
 import server/scenarios { CommandResult, run_command, write_file }
 import ./helpers { proposed, published, run_accepting, shorter_postcode, with_release }
 
+const readme: Str = embed "../../README.md"
 const accepted: Str = embed "../../examples/accepted.txt"
 
 test "the release in README.md goes as it says" with scenarios {
@@ -35,5 +36,21 @@ test "the release in README.md goes as it says" with scenarios {
     expect run_command("old new --changes").stdout
       .contains(shorter_postcode.replace(" (", ", now type PostalAddress.postcode ("))
     expect run_accepting(accepted) == passed
+  })
+}
+
+fn is_shown(text: Str) -> Bool {
+  block = text.lines().map(line => if line.is_empty() { "\n" } else { "    {line}\n" })
+  readme.contains("\n\n{block.join("")}\n")
+}
+
+test "README.md shows the example files, and just what its commands print" with scenarios {
+  expect is_shown(published) and is_shown(accepted)
+  with_release(published, proposed, () => {
+    expect is_shown(run_command("old new").stdout)
+    expect is_shown(run_command("old new --changes").stdout)
+    expect is_shown(run_accepting(accepted).stdout)
+    left = run_accepting(accepted, "old new --changes").stdout
+    expect is_shown(left) and is_shown(run_accepting(accepted + left).stdout)
   })
 }
