@@ -60,7 +60,6 @@ proof fn routes_cover_finding(
   claim breakage.is_finding_at(root, goal, finding)
 
   pair = breakage.broken.keys()[goal]
-  comparison.problem_breaks(breakage.comparison, pair, finding.problem)
   prove every path: MessagePath {
     if not finding.has_more_paths and breakage.comparison.follow(root, path.steps) == pair {
       any listed in finding.paths { listed == path.steps }

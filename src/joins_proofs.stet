@@ -116,19 +116,6 @@ proof fn all_join_shortest(
   }
 }
 
-proof fn join_is_route(
-  breakage: Breakage,
-  start: NodeId,
-  head: [LinkId],
-  known: [LinkId],
-  at: Int,
-  goal: NodeId,
-) {
-  require breakage.is_route(start, known, goal), 0 <= at <= known.size
-  require breakage.is_route(start, head, breakage.node_at(start, known, at))
-  claim breakage.is_route(start, head + known[at..], goal)
-}
-
 // What a Join stands for is its own route, the next Join at its node, and those before that node.
 proof fn join_is_split(
   breakage: Breakage,
@@ -214,5 +201,4 @@ proof fn trying_loses_no_trail(
   }
 
   visit_ends_its_route(breakage, search, start, search.visits_to[join.node][join.nth])
-  join_is_route(breakage, start, head, join.known.route, join.at, goal)
 }

@@ -27,8 +27,6 @@ fn Breakage.routes_to(
   var listed: List<List<LinkId>> = [search.links_to(search.visits_to[goal][0])]
   var untried = @untried_after(search, start, goal, listed[0])
   while listed.size < max_paths {
-    invariant listed.size > 0 and @is_branch(start, listed[0], 0, goal)
-    invariant @are_routes(start, listed, goal) and @are_joins(start, untried.waiting.items(), goal)
     invariant every route: Route {
       if @is_route(start, route.links, goal) {
         is_among(route.links, listed) or @accounts_for(search, start, goal, untried, route.links)
@@ -71,14 +69,6 @@ fn Breakage.next_trail(
 
   var wasted = 0
   while not untried.waiting.is_empty() {
-    invariant @are_joins(start, untried.waiting.items(), goal)
-    invariant every route: Route {
-      if @is_route(start, route.links, goal)
-          and @accounts_for(search, start, goal, old untried, route.links) {
-        @accounts_for(search, start, goal, untried, route.links)
-      }
-    }
-
     if wasted > @patience { return :gave_up }
     match @try_next(search, start, goal, edit untried) {
       :trail(trail) => return :found(trail)

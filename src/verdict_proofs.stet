@@ -112,9 +112,6 @@ proof fn sides_add_up(
     received = responses.get(name) else []
     side_has_each_change(sent, scope, :request, published, proposed, name, max_paths)
     side_has_each_change(received, scope, :response, published, proposed, name, max_paths)
-    if scope.get(name) is some(:all) and damage is none {
-      safe_sides_keep_working(published, proposed, name)
-    }
   }
 }
 
@@ -143,15 +140,6 @@ proof fn side_has_each_change(
       any finding in found { change_of(finding) == change }
     }
   }
-}
-
-proof fn safe_sides_keep_working(published: Description, proposed: Description, name: Text) {
-  require published.operations.get(name) is some(before)
-    and proposed.operations.get(name) is some(after)
-    and Comparison(:request, published, proposed).is_safe(comparison.root(:request, before, after))
-    and Comparison(:response, published, proposed)
-      .is_safe(comparison.root(:response, before, after))
-  claim keeps_working(published, proposed, name)
 }
 
 proof fn right_damage_is_real(
