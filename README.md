@@ -2,7 +2,8 @@
 
 breakcheck tells a service's team whether its next release would break existing clients. You give it
 two descriptions of the service: the published one, which clients rely on today, and the proposed
-one. It reports each affected operation, the path to each field, and what old clients would run into.
+one. It reports each affected operation, the path to each field, and what old clients would run
+into.
 
 ## Checking a release
 
@@ -107,8 +108,8 @@ a space before the comment. Any other `#` outside quotes starts a comment.
 ## What's breaking
 
 Accepting less in a request is breaking, and so is promising less in a response. A type that's used
-in both is judged both ways. Clients are taken to ignore fields that they don't know, but the service
-isn't. An optional field of a response was never promised, so it can be removed or renamed.
+in both is judged both ways. Clients are taken to ignore fields that they don't know, but the
+service isn't. An optional field of a response was never promised, so it can be removed or renamed.
 
 | Change | In a request | In a response |
 |-|-|-|
@@ -134,11 +135,11 @@ types, that can list thousands of changes, none of which names that field.
 
 ## Reading the paths
 
-In a path, `.name` is a field, `[]` is a list's item and `<name>` is what a choice's case holds, as in
-`response.status<shipped>.to.postcode`. A change to a shared type is listed with each path that leads
-to it, shortest first. At most 20 are listed for one change in one message, or N with `--max-paths N`.
-If any path is left out, the report says so. It never leaves out an operation or a change, unless
-you've accepted it.
+In a path, `.name` is a field, `[]` is a list's item and `<name>` is what a choice's case holds, as
+in `response.status<shipped>.to.postcode`. A change to a shared type is listed with each path that
+leads to it, shortest first. At most 20 are listed for one change in one message, or N with
+`--max-paths N`. If any path is left out, the report says so. It never leaves out an operation or a
+change, unless you've accepted it.
 
 - A path goes through each field of a recursive type only once. A choice's case and a list's item
   count as fields here. With `T = { v: text, a?: L, b?: L }` and `L = list of T`, the path
@@ -258,13 +259,13 @@ square of their number.
 
 ## What's proved
 
-The compiler proves these for any two descriptions, once they've been read. The proofs cover runs that
-finish, with no panic and enough memory.
+The compiler proves these for any two descriptions, once they've been read. The proofs cover runs
+that finish, with no panic and enough memory.
 
 ### The verdict
 
-The claims are on `check` in src/verdict.stet, and src/meaning.stet and src/alarms.stet say what they
-mean for real messages. With `--accept`, they hold apart from accepted changes.
+The claims are on `check` in src/verdict.stet, and src/meaning.stet and src/alarms.stet say what
+they mean for real messages. With `--accept`, they hold apart from accepted changes.
 
 - **A pass is safe.** If an operation isn't found to be affected, the proposed service accepts every
   request that the published description allows, and an old client can read every response that the
